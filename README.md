@@ -1,0 +1,3 @@
+# Tightrope in the Wind
+
+Cross a gusty gorge by shifting a heavy balancing pole that always answers a moment late.
