@@ -6,6 +6,8 @@ import ./walker { Walker, degree, tick_time }
 pub fn show(edit state: Walker) {
   if ui.is_pressed(:left) { state.slide_pole(:left) }
   if ui.is_pressed(:right) { state.slide_pole(:right) }
+  if ui.is_pressed(:up) { state.walk() }
+  if ui.is_pressed(:down) { state.stand_still() }
   if ui.is_pressed(:char('q')) { ui.quit() }
   if ui.every("tick", tick_time) and not state.has_fallen() { state.tick(0) }
 

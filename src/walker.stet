@@ -16,8 +16,19 @@ pub const max_notches = 7
 // The pole doesn't begin to move until this many ticks after a tap.
 pub const pole_delay = 5
 
+pub const step_ticks = 15
+pub const ticks_per_meter = 2 * step_ticks
+
+// Standing for ten seconds wears the arms out, and walking for as long rests them.
+pub const max_fatigue = 10 * ticks_per_second
+
+// Each step begins with a shove, to alternate sides. They're uneven, in degrees, so that the wobble
+// doesn't just cancel itself.
+const shoves = [13, 18, 10, 21, 15, 11, 19]
+const shove_ticks = 6
+
 // The most that the lean can change in a tick. Nothing clamps it: the drag sees to that.
-const max_spin = 5 * degree
+const max_spin = 6 * degree
 
 const inertia = 400
 const drag = 20
@@ -30,6 +41,7 @@ pub table Side | sign: Int {
 pub type Lean = Int where -fall_lean - max_spin <= it <= fall_lean + max_spin
 pub type Spin = Int where -max_spin <= it <= max_spin
 pub type Notches = Int where -max_notches <= it <= max_notches
+pub type Fatigue = Int where 0 <= it <= max_fatigue
 pub type Force = Int where -max_notches * notch <= it <= max_notches * notch
 
 pub type Pole {
@@ -41,20 +53,27 @@ pub type Pole {
   pub readonly offset: Force = 0,
 }
 
-fn Pole.tick(edit self) {
+fn Pole.tick(edit self, fatigue: Fatigue) {
   target = @pending[0] * notch
   for i in 1..pole_delay { @pending[i - 1] = @pending[i] }
   @pending[pole_delay - 1] = @aim
-  @offset += (target - @offset) / 4
+
+  // Fresh arms close a quarter of the gap in a tick, and worn-out ones a tenth.
+  @offset += (target - @offset) * max_fatigue / (4 * max_fatigue + 6 * fatigue)
 }
 
 pub type Walker {
   pub readonly lean: Lean,
   pub readonly spin: Spin = 0,
   pub readonly pole: Pole = Pole {},
+  pub readonly fatigue: Fatigue,
+  // Whether the player wants another step after this one.
+  pub readonly is_walking: Bool = false,
+  // How far along the rope the walker is, in ticks of walking.
+  pub readonly walked: Size = 0,
 }
 
-pub fn Walker.new(lean: Lean = 0) -> Walker { Walker { lean } }
+pub fn Walker.new(lean: Lean = 0, fatigue: Fatigue = 0) -> Walker { Walker { lean, fatigue } }
 
 pub fn Walker.has_fallen(self) -> Bool { @lean.abs() >= fall_lean }
 
@@ -63,14 +82,38 @@ pub fn Walker.slide_pole(edit self, side: Side) {
   if Notches.of(@pole.aim + side.sign) is some(aim) { @pole.aim = aim }
 }
 
+pub fn Walker.walk(edit self) { @is_walking = true }
+
+pub fn Walker.stand_still(edit self) { @is_walking = false }
+
+// A step that has begun is always finished.
+pub fn Walker.is_stepping(self) -> Bool { @is_walking or @walked % step_ticks != 0 }
+
+// On one foot a lean pulls harder, so it pays to stop when in trouble.
+fn Walker.wobble(self) -> Int {
+  step = @walked / step_ticks
+  side: Side = if step % 2 == 0 { :left } else { :right }
+  shove = if @walked % step_ticks < shove_ticks { shoves[step % shoves.size] } else { 0 }
+  side.sign * shove * degree + @lean / 4
+}
+
 pub fn Walker.tick(edit self, wind: Force) {
   require not @has_fallen()
 
-  // **No sudden fall.** The lean never jumps, so a fall is from more than 25 degrees.
-  claim (@lean - old @lean).abs() <= 5 * degree
+  // **No sudden fall.** The lean never jumps, so a fall is from 24 degrees or more.
+  claim (@lean - old @lean).abs() <= 6 * degree
+  claim old @walked <= @walked <= old @walked + 1
 
-  @pole.tick()
-  force = @lean + @pole.offset + wind
+  @pole.tick(@fatigue)
+  var force = @lean + @pole.offset + wind
+  if @is_stepping() {
+    force += @wobble()
+    @walked += 1
+    @fatigue = max(@fatigue - 1, 0)
+  } else {
+    @fatigue = min(@fatigue + 1, max_fatigue)
+  }
+
   @spin += force / inertia - @spin / drag
   @lean += @spin
 }

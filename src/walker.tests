@@ -21,7 +21,7 @@ test "the pole waits a fifth of a second, and then slides in over about half of 
   walker.wait(5)
   expect walker.pole.offset == 0 and walker.lean == 0
   walker.wait(1)
-  expect walker.pole.offset == notch / 4
+  expect notch / 5 < walker.pole.offset <= notch / 4
   walker.wait(11)
   expect notch * 95 / 100 < walker.pole.offset <= notch
   expect walker.lean > 0
@@ -40,4 +40,40 @@ test "the pole stops at its end" {
   expect walker.pole.aim == -7
   walker.slide_pole(:right)
   expect walker.pole.aim == -6
+}
+
+test "walking adds wobble, and standing doesn't" {
+  var standing = Walker.new(), walking = Walker.new()
+  walking.walk()
+  standing.wait(ticks_per_meter)
+  walking.wait(ticks_per_meter)
+  expect standing.lean == 0 and standing.walked == 0
+  expect walking.lean.abs() > degree and walking.walked == ticks_per_meter
+}
+
+test "a walker who's told to stand still finishes the step first" {
+  var walker = Walker.new()
+  walker.walk()
+  walker.wait(1)
+  walker.stand_still()
+  walker.wait(2 * step_ticks)
+  expect walker.walked == step_ticks and not walker.is_stepping()
+}
+
+test "standing tires the arms, and walking rests them" {
+  var walker = Walker.new()
+  walker.wait(11 * ticks_per_second)
+  expect walker.fatigue == max_fatigue
+  walker.walk()
+  walker.wait(20)
+  expect walker.fatigue == max_fatigue - 20
+}
+
+test "tired arms move the pole more slowly" {
+  var fresh = Walker.new(), tired = Walker.new(fatigue: max_fatigue)
+  fresh.slide_pole(:right)
+  tired.slide_pole(:right)
+  fresh.wait(pole_delay + 3)
+  tired.wait(pole_delay + 3)
+  expect 0 < tired.pole.offset < fresh.pole.offset / 2
 }
