@@ -6,8 +6,8 @@
   tapped. Up and then Down takes a single step.
 - Who is "a steady walker"? Here it's a player who sees only the lean and the flags, sees them
   0.28 s late, and taps at most five times a second. A gust counts as survivable if that player,
-  meeting it within 5° of upright, never passes 20° and ends within 5° again, both while walking
-  and while standing with worn-out arms.
+  meeting it with worn-out arms, upright or leaning 3° either way, never passes 20° and ends within
+  6°, both standing and walking.
 
 ## Rules that must always hold
 1. I never get a gust that a steady walker couldn't survive with this slow pole.

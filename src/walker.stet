@@ -22,9 +22,9 @@ pub const ticks_per_meter = 2 * step_ticks
 // Standing for ten seconds wears the arms out, and walking for as long rests them.
 pub const max_fatigue = 10 * ticks_per_second
 
-// Each step begins with a shove, to alternate sides. They're uneven, in degrees, so that the wobble
-// doesn't just cancel itself.
-const shoves = [13, 18, 10, 21, 15, 11, 19]
+// Each step begins with a shove, in degrees. The gait is uneven, and repeats after six steps.
+pub const gait_steps = 6
+const shoves: [Int; gait_steps] = [-10, 14, -15, 11, -12, 12]
 const shove_ticks = 6
 
 // The most that the lean can change in a tick. Nothing clamps it: the drag sees to that.
@@ -70,10 +70,12 @@ pub type Walker {
   // Whether the player wants another step after this one.
   pub readonly is_walking: Bool = false,
   // How far along the rope the walker is, in ticks of walking.
-  pub readonly walked: Size = 0,
+  pub readonly walked: Size,
 }
 
-pub fn Walker.new(lean: Lean = 0, fatigue: Fatigue = 0) -> Walker { Walker { lean, fatigue } }
+pub fn Walker.new(lean: Lean = 0, fatigue: Fatigue = 0, walked: Size = 0) -> Walker {
+  Walker { lean, fatigue, walked }
+}
 
 pub fn Walker.has_fallen(self) -> Bool { @lean.abs() >= fall_lean }
 
@@ -92,9 +94,8 @@ pub fn Walker.is_stepping(self) -> Bool { @is_walking or @walked % step_ticks !=
 // On one foot a lean pulls harder, so it pays to stop when in trouble.
 fn Walker.wobble(self) -> Int {
   step = @walked / step_ticks
-  side: Side = if step % 2 == 0 { :left } else { :right }
-  shove = if @walked % step_ticks < shove_ticks { shoves[step % shoves.size] } else { 0 }
-  side.sign * shove * degree + @lean / 4
+  shove = if @walked % step_ticks < shove_ticks { shoves[step % gait_steps] } else { 0 }
+  shove * degree + @lean / 4
 }
 
 pub fn Walker.tick(edit self, wind: Force) {

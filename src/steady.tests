@@ -1,0 +1,28 @@
+import ./gust { BlowTicks, Strength }
+
+test "the steady player reacts 0.28 s late, and then taps five times a second" {
+  var player = SteadyPlayer.new(), taps = List<Int>()
+  for tick in 0..20 {
+    if player.watch(Sight { lean: 20 * degree, drift: 0, flags: none }) is some(side) {
+      expect side == :left
+      taps.push(tick)
+    }
+  }
+
+  expect taps == [7, 12, 17]
+}
+
+test "a moderate gust with a long lull is survivable" (side: Side, blow_ticks: BlowTicks) {
+  strength: Strength = each(1, 2, 3)
+  expect is_survivable(Gust { side, strength, blow_ticks, lull_ticks: 100 })
+}
+
+test "a long gale isn't survivable, even with a long lull" {
+  gale = Gust { side: each(Side.all), strength: 5, blow_ticks: 150, lull_ticks: 150 }
+  expect not is_survivable(gale)
+}
+
+test "a rehearsal fails if the walker starts beyond saving" {
+  breeze = Gust { side: :left, strength: 1, blow_ticks: 60, lull_ticks: 150 }
+  expect rides_out(breeze, Walker.new()) and not rides_out(breeze, Walker.new(15 * degree))
+}
