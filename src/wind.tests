@@ -1,0 +1,47 @@
+import ./walker { notch, ticks_per_second }
+
+// The wind's average push over five minutes, in hundredths of a notch.
+fn average_push(level: Level) -> Int {
+  ticks = 300 * ticks_per_second
+  var wind = Wind.new(level, 1), total = 0
+  for _ in 0..ticks {
+    total += wind.push().abs()
+    wind.tick()
+  }
+
+  total * 100 / (ticks * notch)
+}
+
+test "later crossings are windier" {
+  pushes = [average_push(1), average_push(3), average_push(5), average_push(7), average_push(9)]
+  expect pushes[0] > 0
+  for i in 1..pushes.size { expect pushes[i] > pushes[i - 1] }
+}
+
+test "at every level, enough gusts pass their rehearsal that choosing one is quick" {
+  level: Level = each(1, 2, 4, 6, 8, 9, 1000)
+  var rng = random.new(level), passed = 0
+  for _ in 0..40 {
+    if is_survivable(propose_gust(level, edit rng)) { passed += 1 }
+  }
+
+  expect passed >= 10
+  if level >= 8 { expect passed < 40 }
+}
+
+test "whenever the wind pushes, the flags have said so for two seconds" (seed: u64, later: u8) {
+  var wind = Wind.new(1 + Int(later % 12), seed), shown = List<Signal?>()
+  for _ in 0..20 * ticks_per_second {
+    shown.push(wind.flags())
+    if wind.push() != 0 {
+      expect shown.size > 50
+      for flags in shown.last_items(51) {
+        expect flags is some(signal)
+          and signal.side.sign == wind.push().sign()
+          and signal.strength * notch >= wind.push().abs()
+      }
+    }
+
+    wind.tick()
+  }
+}
