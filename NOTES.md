@@ -5,9 +5,9 @@
   "stand still" stops that, because a terminal stops repeating a held key as soon as another is
   tapped. Up and then Down takes a single step.
 - Who is "a steady walker"? Here it's a player who sees only the lean and the flags, sees them
-  0.28 s late, and taps at most five times a second. A gust counts as survivable if that player,
-  meeting it with worn-out arms, upright or leaning 3° either way, never passes 20° and ends within
-  6°, both standing and walking.
+  0.28 s late, and taps at most five times a second. A gust counts as survivable if that player
+  never passes 20° in it and settles again afterward: both standing and walking, from a 3° lean
+  either way with worn-out arms, and also coming straight from the gusts before it.
 
 ## Rules that must always hold
 1. I never get a gust that a steady walker couldn't survive with this slow pole.

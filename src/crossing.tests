@@ -29,6 +29,21 @@ test "a steady walker gets across at any level" (seed: u64, later: u8, habit: Ha
   expect play_steadily(1 + Int(later % 12), seed, habit).outcome() == :across
 }
 
+test "a steady walker gets across in winds where a firmer hand swung off the rope" {
+  expect play_steadily(6, each(761, 995), :stops_and_starts).outcome() == :across
+  expect play_steadily(8, each(327, 842), :dawdles).outcome() == :across
+}
+
+test "a steady walker who never stops, or never starts, stays within 20 degrees" (seed: u64) {
+  var crossing = Crossing.new(12, seed), player = SteadyPlayer.new()
+  crossing.make_move(each(Move.walk, :stand))
+  for _ in 0..60 * ticks_per_second {
+    if steady_move(edit player, crossing) is some(move) { crossing.make_move(move) }
+    crossing.tick()
+    expect crossing.walker.lean.abs() <= 20 * degree
+  }
+}
+
 test "a walker who never moves the pole falls" (seed: u64, move: Move) {
   var crossing = Crossing.new(1, seed)
   crossing.make_move(move)

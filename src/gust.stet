@@ -26,8 +26,7 @@ pub type Phase = coming(ticks_left: Size) | blowing | easing
 // What the flags show. In calm air there's no signal, and they hang limp.
 pub data Signal { side: Side, strength: Strength, phase: Phase }
 
-// The age at which it stops pushing.
-pub fn Gust.end(self) -> Size { warning_ticks + @blow_ticks }
+fn Gust.end(self) -> Size { warning_ticks + @blow_ticks }
 
 // The whole of the warning, the blow and the lull.
 pub fn Gust.ticks(self) -> Size { @end() + @lull_ticks }

@@ -2,7 +2,8 @@
 // gust before the game may use it.
 import ./gust { Gust, Signal }
 import ./walker {
-  Side, Walker, degree, gait_steps, max_fatigue, max_notches, notch, step_ticks, ticks_per_second,
+  Force, Side, Walker, degree, gait_steps, max_fatigue, max_notches, notch, step_ticks,
+  ticks_per_second,
 }
 
 // It sees everything 0.28 s late, and taps at most five times a second.
@@ -36,9 +37,10 @@ fn Sight.expected_wind(self) -> Int {
   if is_due { signal.side.sign * signal.strength } else { 0 }
 }
 
-// Where the pole should be: against the wind, the lean and the drift.
+// Where the pole should be: against the wind, the lean and the drift. A firmer hand than this
+// does worse, because late taps make it swing wider and wider.
 fn Sight.best_aim(self) -> Int {
-  pull = @lean * 3 / 2 + @drift * 5 / 4
+  pull = @lean * 3 / 2 + @drift
   notches = (pull + notch / 2).floor_div(notch)
   (-notches - @expected_wind()).clamp(-max_notches, max_notches)
 }
@@ -63,27 +65,43 @@ pub fn SteadyPlayer.watch(edit self, sight: Sight) -> Side? {
   side
 }
 
-// Plays a gust and its lull with the game's own physics.
-fn rides_out(gust: Gust, start: Walker) -> Bool {
-  var walker = copy start, player = SteadyPlayer.new()
+// A walker of its own, out of sight, with the steady player at the keys.
+pub type Understudy { pub readonly walker: Walker, player: SteadyPlayer }
+
+pub fn Understudy.new(walker: Walker, is_walking: Bool) -> Understudy {
+  var understudy = Understudy { walker, player: SteadyPlayer.new() }
+  if is_walking { understudy.walker.walk() }
+  understudy
+}
+
+pub fn Understudy.tick(edit self, push: Force, flags: Signal?) {
+  if @walker.has_fallen() { return }
+  if @player.watch(Sight.of(@walker, flags)) is some(side) { @walker.slide_pole(side) }
+  @walker.tick(push)
+}
+
+// Rehearses a gust and its lull from here, with the game's own physics.
+pub fn Understudy.could_ride_out(self, gust: Gust) -> Bool {
+  var trial = copy self
   for age in 0..gust.ticks() {
-    if player.watch(Sight.of(walker, gust.signal(age))) is some(side) { walker.slide_pole(side) }
-    walker.tick(gust.push(age))
-    if walker.lean.abs() > safe_lean { return false }
+    trial.tick(gust.push(age), gust.signal(age))
+    if trial.walker.lean.abs() > safe_lean { return false }
   }
 
-  walker.lean.abs() <= settled_lean
+  // A walker who's swinging through upright hasn't settled.
+  end = Sight.of(trial.walker, none)
+  end.lean.abs() <= settled_lean and (end.lean + end.drift).abs() <= settled_lean
 }
 
 // A player may meet a gust leaning either way, and standing or at any step of the gait. So each of
 // those is rehearsed, and with worn-out arms.
 pub fn is_survivable(gust: Gust) -> Bool {
   for lean in [-start_lean, 0, start_lean] {
-    if not rides_out(gust, Walker.new(lean, max_fatigue)) { return false }
+    standing = Understudy.new(Walker.new(lean, max_fatigue), is_walking: false)
+    if not standing.could_ride_out(gust) { return false }
     for step in 0..gait_steps {
-      var walker = Walker.new(lean, max_fatigue, step * step_ticks)
-      walker.walk()
-      if not rides_out(gust, walker) { return false }
+      walking = Understudy.new(Walker.new(lean, max_fatigue, step * step_ticks), is_walking: true)
+      if not walking.could_ride_out(gust) { return false }
     }
   }
 

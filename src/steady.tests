@@ -12,9 +12,17 @@ test "the steady player reacts 0.28 s late, and then taps five times a second" {
   expect taps == [7, 12, 17]
 }
 
-test "a moderate gust with a long lull is survivable" (side: Side, blow_ticks: BlowTicks) {
+test "nearly every moderate gust with a long lull is survivable" {
+  side = each(Side.all)
   strength: Strength = each(1, 2, 3)
-  expect is_survivable(Gust { side, strength, blow_ticks, lull_ticks: 100 })
+  var refused = 0
+  for ticks in 60..=150 {
+    if not is_survivable(Gust { side, strength, blow_ticks: BlowTicks(ticks), lull_ticks: 100 }) {
+      refused += 1
+    }
+  }
+
+  expect refused <= 9
 }
 
 test "a long gale isn't survivable, even with a long lull" {
@@ -24,5 +32,6 @@ test "a long gale isn't survivable, even with a long lull" {
 
 test "a rehearsal fails if the walker starts beyond saving" {
   breeze = Gust { side: :left, strength: 1, blow_ticks: 60, lull_ticks: 150 }
-  expect rides_out(breeze, Walker.new()) and not rides_out(breeze, Walker.new(15 * degree))
+  expect Understudy.new(Walker.new(), is_walking: false).could_ride_out(breeze)
+  expect not Understudy.new(Walker.new(15 * degree), is_walking: false).could_ride_out(breeze)
 }

@@ -1,15 +1,26 @@
 // The wind over one crossing: a gust, its lull, and then the next, for as long as it takes.
 import random { Rng }
 import ./gust { BlowTicks, Gust, LullTicks, Signal, Strength, max_strength }
-import ./steady { is_survivable }
-import ./walker { Force }
+import ./steady { Understudy, is_survivable }
+import ./walker { Force, Walker, ticks_per_second }
 
 // Which crossing this is.
 pub type Level = Size where it >= 1
 
-pub type Wind { level: Level, rng: Rng, pub readonly gust: Gust, pub readonly age: Size }
-  // **Fair gusts.** The only gust that can blow is one that passed its rehearsal.
-  claim is_survivable(@gust)
+const opening_calm = 3 * ticks_per_second
+
+pub type Wind {
+  level: Level,
+  rng: Rng,
+  // The latest gust, which is none in the opening calm.
+  pub readonly gust: Gust? = none,
+  pub readonly age: Size = 0,
+  // These have been out in this wind from its start, one walking and one standing. Gusts that are
+  // each survivable can still add up to a fall, so the next is also rehearsed from where they are.
+  understudies: List<Understudy>,
+}
+  // **Fair gusts.** The only gust that can blow is one that passed its rehearsals.
+  claim if @gust is some(blowing) { is_survivable(blowing) }
 
 // Later crossings have stronger gusts and shorter lulls, until they're as much as anyone can take.
 fn propose_gust(level: Level, edit rng: Rng) -> Gust {
@@ -23,39 +34,42 @@ fn propose_gust(level: Level, edit rng: Rng) -> Gust {
   }
 }
 
-fn choose_gust(level: Level, edit rng: Rng) -> Gust {
-  claim is_survivable(result)
-
-  loop {
-    proposed = propose_gust(level, edit rng)
-    if is_survivable(proposed) { return proposed }
-  }
-}
-
-// A crossing begins in the lull after a gust, so that the player has a moment of calm.
 pub fn Wind.new(level: Level, seed: u64) -> Wind {
-  claim every age: Size {
-    if age >= result.age { result.gust.push(age) == 0 }
-  }
+  claim result.gust is none
 
-  var rng = random.new(seed)
-  first = choose_gust(level, edit rng)
-  Wind { level, rng, gust: first, age: first.end() }
+  understudies = [true, false].map(is_walking => Understudy.new(Walker.new(), is_walking))
+  Wind { level, rng: random.new(seed), understudies }
 }
 
-pub fn Wind.push(self) -> Force { @gust.push(@age) }
+pub fn Wind.push(self) -> Force {
+  if @gust is some(latest) { latest.push(@age) } else { 0 }
+}
 
-pub fn Wind.flags(self) -> Signal? { @gust.signal(@age) }
+pub fn Wind.flags(self) -> Signal? { (try @gust).signal(@age) }
+
+fn Wind.is_gust_due(self) -> Bool {
+  @age >= if @gust is some(latest) { latest.ticks() } else { opening_calm }
+}
 
 pub fn Wind.tick(edit self) {
   // No part of a warning is skipped: a gust ages by one tick, or else a new one starts from
   // nothing.
   claim (@gust == old @gust and @age == old @age + 1) or @age == 0
+  claim if @age == 0 {
+    @gust is some(next) and @understudies.all(understudy => understudy.could_ride_out(next))
+  }
 
-  if @age + 1 < @gust.ticks() {
-    @age += 1
-  } else {
-    @gust = choose_gust(@level, edit @rng)
+  push = @push()
+  flags = @flags()
+  for edit understudy in @understudies { understudy.tick(push, flags) }
+  @age += 1
+  if not @is_gust_due() { return }
+
+  // If this one fails, the lull lasts another tick, and then there's a new proposal.
+  proposed = propose_gust(@level, edit @rng)
+  if @understudies.all(understudy => understudy.could_ride_out(proposed))
+      and is_survivable(proposed) {
+    @gust = proposed
     @age = 0
   }
 }

@@ -1,4 +1,4 @@
-import ./walker { notch, ticks_per_second }
+import ./walker { notch }
 
 // The wind's average push over five minutes, in hundredths of a notch.
 fn average_push(level: Level) -> Int {
@@ -18,7 +18,7 @@ test "later crossings are windier" {
   for i in 1..pushes.size { expect pushes[i] > pushes[i - 1] }
 }
 
-test "at every level, enough gusts pass their rehearsal that choosing one is quick" {
+test "at every level, enough gusts pass their rehearsal that the wind never stalls" {
   level: Level = each(1, 2, 4, 6, 8, 9, 1000)
   var rng = random.new(level), passed = 0
   for _ in 0..40 {
