@@ -6,19 +6,23 @@ import io
 import screen_io { ScreenIo }
 import terminal
 import extra/term_ui as ui
+import ./game { Game }
 import ./view
-import ./walker { Walker }
 
 // Cross a gusty gorge on a tightrope.
-data Options is cli.Cli {}
+data Options {
+  seed: u64?,  // play the same winds as another game with this seed
+}
+
+Options is cli.Cli
 
 // How long the program has to finish after a signal such as SIGTERM.
 const time_to_stop = 5s
 
 // Takes over the terminal, runs the view until it ends, and then puts the terminal back.
-fn run_on_screen(edit state: Walker) -> ui.Ending {
+fn run_on_screen(edit game: Game) -> ui.Ending {
   (ending, received) = terminal.full_screen(time_to_stop, screen => with ScreenIo = screen.io() {
-    ui.run(edit state, (edit draft, edit provider) => with ui.View = edit provider {
+    ui.run(edit game, (edit draft, edit provider) => with ui.View = edit provider {
       view.show(edit draft)
     })
   })
@@ -29,9 +33,9 @@ fn run_on_screen(edit state: Walker) -> ui.Ending {
 }
 
 fn main() -> u8 {
-  _ = cli.read<Options>("tightrope") catch e { return cli.report(e) }
-  var state = Walker.new()
-  ending = run_on_screen(edit state) catch e {
+  options = cli.read<Options>("tightrope") catch e { return cli.report(e) }
+  var game = Game.new(options.seed else Random.bytes(8).load_le64(0))
+  ending = run_on_screen(edit game) catch e {
     return io.report(1, "tightrope: can't use the terminal: {e}")
   }
 

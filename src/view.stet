@@ -1,15 +1,44 @@
 // What the screen shows, and what each key does.
 import extra/term_ui as ui
-import ./walker { Walker, degree, tick_time }
+import extra/tui { Key }
+import ./game { Command, Game }
+import ./walker { degree, tick_time }
 
-// This runs again after every key or timer, so it changes the state only inside a handler.
-pub fn show(edit state: Walker) {
-  if ui.is_pressed(:left) { state.slide_pole(:left) }
-  if ui.is_pressed(:right) { state.slide_pole(:right) }
-  if ui.is_pressed(:up) { state.walk() }
-  if ui.is_pressed(:down) { state.stand_still() }
-  if ui.is_pressed(:char('q')) { ui.quit() }
-  if ui.every("tick", tick_time) and not state.has_fallen() { state.tick(0) }
+const bindings: List<(Key, Command)> = [
+  (:left, :move(:slide(:left))),
+  (:char('a'), :move(:slide(:left))),
+  (:right, :move(:slide(:right))),
+  (:char('d'), :move(:slide(:right))),
+  (:up, :move(:walk)),
+  (:char('w'), :move(:walk)),
+  (:down, :move(:stand)),
+  (:char('s'), :move(:stand)),
+  (:char('p'), :pause),
+  (:char('r'), :go_on),
+  (:char(' '), :go_on),
+  (:enter, :go_on),
+]
 
-  ui.label("LEAN {state.lean / degree}°  POLE {state.pole.aim}")
+// This runs again after every key or timer, so it changes the game only inside a handler.
+pub fn show(edit game: Game) {
+  // **Only the timer moves time.** Each of its beats is worth one tick at most.
+  claim before Game.tick(_) { last ui.every(_, tick_time) returned true }
+  claim Game.tick.calls.size <= 1
+
+  for (key, command) in bindings {
+    if is_pressed_in_either_case(key) { game.press(command) }
+  }
+
+  if is_pressed_in_either_case(:char('q')) { ui.quit() }
+
+  // Beats that were missed aren't made up, since the player couldn't have seen those ticks.
+  if ui.every("tick", tick_time) { game.tick() }
+
+  walker = game.crossing.walker
+  ui.label("LEAN {walker.lean / degree}°  POLE {walker.pole.aim}")
+}
+
+// Caps Lock shouldn't cost anyone a fall.
+fn is_pressed_in_either_case(key: Key) -> Bool {
+  ui.is_pressed(key) or (key is :char(letter) and ui.is_pressed(:char(letter.upper_ascii())))
 }

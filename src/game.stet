@@ -1,0 +1,85 @@
+// A whole sitting: one crossing after another, with retries and a score. Keys come in by `press`,
+// and time only by `tick`.
+import random { Rng }
+import ./crossing { Crossing, Move }
+
+pub type Command = move(Move) | pause | go_on
+
+pub type Game {
+  rng: Rng,
+  pub readonly crossing: Crossing,
+  // The game starts paused, so that it waits for the player.
+  pub readonly is_paused: Bool = true,
+  // The points from every crossing that has been finished.
+  pub readonly score: Int = 0,
+  pub readonly falls: Size = 0,
+  // How long the fall or the cheering has been going on.
+  pub readonly ticks_since_end: Size = 0,
+}
+
+pub fn Game.new(seed: u64) -> Game {
+  var rng = random.new(seed)
+  crossing = Crossing.new(1, rng.next())
+  Game { rng, crossing }
+}
+
+pub fn Game.is_on_rope(self) -> Bool { @crossing.outcome() is none }
+
+pub fn Game.pause(edit self) {
+  if @is_on_rope() { @is_paused = true }
+}
+
+pub fn Game.press(edit self, command: Command) {
+  // **Keys take no time.** On the rope, no key moves the walker, the pole, the wind or the clock.
+  claim if (old self).is_on_rope() { is_same_moment(@crossing, old @crossing) }
+
+  // **One key retries,** on the same rope and at no cost in points.
+  claim if (old @crossing).outcome() == :fell and command is :go_on {
+    @is_on_rope()
+      and not @is_paused
+      and @crossing.ticks == 0
+      and @crossing.level == old @crossing.level
+      and @score == old @score
+  }
+
+  match @crossing.outcome() {
+    none => {
+      if command is :move(move) { @crossing.make_move(move) }
+      @is_paused = command is :pause and not @is_paused
+    }
+    some(outcome) => if command is :go_on {
+      level = if outcome is :across { @crossing.level + 1 } else { @crossing.level }
+      @crossing = Crossing.new(level, @rng.next())
+      @is_paused = false
+      @ticks_since_end = 0
+    }
+  }
+}
+
+spec fn is_same_moment(a: Crossing, b: Crossing) -> Bool {
+  a.ticks == b.ticks
+    and identical(a.wind, b.wind)
+    and a.walker.lean == b.walker.lean
+    and a.walker.spin == b.walker.spin
+    and a.walker.walked == b.walker.walked
+    and a.walker.fatigue == b.walker.fatigue
+    and a.walker.pole.offset == b.walker.pole.offset
+}
+
+pub fn Game.tick(edit self) {
+  claim @crossing.ticks
+    == old @crossing.ticks + if (old self).is_on_rope() and not old @is_paused { 1 } else { 0 }
+
+  if @is_paused { return }
+  if not @is_on_rope() {
+    @ticks_since_end += 1
+    return
+  }
+
+  @crossing.tick()
+  match @crossing.outcome() {
+    some(:across) => @score += @crossing.points().total()
+    some(:fell) => @falls += 1
+    none => {}
+  }
+}

@@ -1,0 +1,50 @@
+import ./players { walk_to_the_end }
+
+test "the game waits for the first key, and can be paused" {
+  var game = Game.new(1)
+  game.tick()
+  expect game.crossing.ticks == 0
+
+  game.press(:move(:walk))
+  game.tick()
+  game.press(:pause)
+  game.tick()
+  expect game.crossing.ticks == 1 and game.crossing.walker.walked == 1
+
+  game.press(:pause)
+  game.tick()
+  expect game.crossing.ticks == 2
+}
+
+test "a crossing is scored once, and the next is longer" {
+  var game = Game.new(1)
+  walk_to_the_end(edit game, is_steady: true)
+  for _ in 0..10 { game.tick() }
+  earned = game.crossing.points().total()
+  expect game.score == earned and earned > 500
+
+  game.press(:go_on)
+  expect game.crossing.level == 2 and game.crossing.meters() == 25 and game.score == earned
+}
+
+test "after a fall, only the retry key starts again" {
+  var game = Game.new(1)
+  walk_to_the_end(edit game, is_steady: false)
+  for command in [Command.move(:slide(:left)), :move(:walk), :pause] {
+    game.press(command)
+    game.tick()
+  }
+
+  expect game.crossing.outcome() == :fell and game.falls == 1 and game.ticks_since_end == 3
+
+  game.press(:go_on)
+  expect game.is_on_rope() and game.crossing.level == 1 and game.crossing.walker.walked == 0
+}
+
+test "the retry key doesn't restart a crossing that's under way" {
+  var game = Game.new(1)
+  game.press(:move(:walk))
+  game.tick()
+  game.press(:go_on)
+  expect game.crossing.walker.walked == 1
+}
