@@ -7,6 +7,7 @@ import screen_io { ScreenIo }
 import terminal
 import extra/term_ui as ui
 import ./game { Game }
+import ./picture { Look }
 import ./view
 
 // Cross a gusty gorge on a tightrope.
@@ -21,9 +22,16 @@ const time_to_stop = 5s
 
 // Takes over the terminal, runs the view until it ends, and then puts the terminal back.
 fn run_on_screen(edit game: Game) -> ui.Ending {
+  look: Look = if terminal.palette(:output) is :ansi256 | :true_color {
+    :painted
+  } else {
+    :silhouettes
+  }
+
+  options = ui.Options { uses_mouse: false }
   (ending, received) = terminal.full_screen(time_to_stop, screen => with ScreenIo = screen.io() {
-    ui.run(edit game, (edit draft, edit provider) => with ui.View = edit provider {
-      view.show(edit draft)
+    ui.run(edit game, options, (edit draft, edit provider) => with ui.View = edit provider {
+      view.show(edit draft, look)
     })
   })
 

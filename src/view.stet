@@ -1,7 +1,10 @@
 // What the screen shows, and what each key does.
 import extra/term_ui as ui
-import extra/tui { Key }
+import extra/tui { Frame, Key }
+import ./camera { Camera }
+import ./figure
 import ./game { Command, Game }
+import ./picture { Look, Picture }
 import ./walker { degree, tick_time }
 
 const bindings: List<(Key, Command)> = [
@@ -20,7 +23,7 @@ const bindings: List<(Key, Command)> = [
 ]
 
 // This runs again after every key or timer, so it changes the game only inside a handler.
-pub fn show(edit game: Game) {
+pub fn show(edit game: Game, look: Look) {
   // **Only the timer moves time.** Each of its beats is worth one tick at most.
   claim before Game.tick(_) { last ui.every(_, tick_time) returned true }
   claim Game.tick.calls.size <= 1
@@ -36,6 +39,13 @@ pub fn show(edit game: Game) {
 
   walker = game.crossing.walker
   ui.label("LEAN {walker.lean / degree}°  POLE {walker.pole.aim}")
+  ui.canvas((edit frame) => draw(edit frame, game, look))
+}
+
+fn draw(edit frame: Frame, game: Game, look: Look) {
+  var scene = Picture.new(frame.columns, frame.rows, look)
+  figure.draw(edit scene, Camera.new(scene), game)
+  scene.show(edit frame, 0)
 }
 
 // Caps Lock shouldn't cost anyone a fall.

@@ -6,7 +6,7 @@ const right = "\x1b[C"
 const up = "\x1b[A"
 const down = "\x1b[B"
 
-type Sitting { game: Game, session: ui.Session }
+type Sitting { game: Game, session: ui.Session, look: Look = :painted }
 
 fn Sitting.new(seed: u64 = 1, size: (Int, Int) = (80, 24)) -> Sitting {
   var sitting = Sitting { game: Game.new(seed), session: ui.Session.new(size) }
@@ -15,7 +15,7 @@ fn Sitting.new(seed: u64 = 1, size: (Int, Int) = (80, 24)) -> Sitting {
 }
 
 fn Sitting.render(edit self) -> Frame {
-  @session.render((edit provider) => with ui.View = edit provider { show(edit @game) })
+  @session.render((edit provider) => with ui.View = edit provider { show(edit @game, @look) })
 }
 
 // Types the keys, lets that much time go by, and returns the screen.
