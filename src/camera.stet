@@ -11,9 +11,9 @@ pub data Camera { feet: Point, horizon: F64, zoom: F64 }
 // The walker is as large as it can be with the whole pole in view.
 pub fn Camera.new(picture: Picture) -> Camera {
   (width, height) = (F64(picture.width), F64(picture.height))
-  zoom = min(0.33 * height, width / 6.0)
-  feet = Point { x: F64(picture.width / 2) + 0.5, y: 0.5 * height + 1.3 * zoom }
-  Camera { feet, horizon: feet.y - 2.25 * zoom, zoom }
+  zoom = min(0.32 * height, width / 6.0)
+  feet = Point { x: F64(picture.width / 2) + 0.5, y: 0.5 * height + 1.36 * zoom }
+  Camera { feet, horizon: feet.y - 2.4 * zoom, zoom }
 }
 
 // Returns the pixels to a meter, this many meters ahead of the walker.

@@ -10,7 +10,7 @@ const shirt = rgb(0xf8f4ea)
 const sash = rgb(0xe0313f)
 const trousers = rgb(0x35a7ff)
 const skin = rgb(0xf0b088)
-const hair = rgb(0x3a1c12)
+const hair = rgb(0xd9772b)
 const bamboo = rgb(0xf2d48a)
 
 // In meters.
@@ -84,7 +84,7 @@ pub fn draw(edit picture: Picture, camera: Camera, game: Game) {
 fn draw_body(edit picture: Picture, pose: Pose, walker: Walker, pole_height: F64) {
   slide = slide_per_notch * F64(walker.pole.offset) / F64(notch)
   pole_end = (slide - pole_half_length, pole_height)
-  pose.limb(edit picture, pole_end, (slide + pole_half_length, pole_height), 0.035, bamboo)
+  pose.limb(edit picture, pole_end, (slide + pole_half_length, pole_height), 0.05, bamboo)
 
   for side in [-1.0, 1.0] {
     tip = slide + side * pole_half_length

@@ -4,6 +4,7 @@ import extra/tui { Frame, Key }
 import ./camera { Camera }
 import ./figure
 import ./game { Command, Game }
+import ./gorge
 import ./picture { Look, Picture }
 import ./walker { degree, tick_time }
 
@@ -44,7 +45,9 @@ pub fn show(edit game: Game, look: Look) {
 
 fn draw(edit frame: Frame, game: Game, look: Look) {
   var scene = Picture.new(frame.columns, frame.rows, look)
-  figure.draw(edit scene, Camera.new(scene), game)
+  camera = Camera.new(scene)
+  gorge.draw(edit scene, camera, game.crossing)
+  figure.draw(edit scene, camera, game)
   scene.show(edit frame, 0)
 }
 

@@ -1,0 +1,23 @@
+import ./game { Game }
+import ./players { walk_to_the_end }
+
+fn pixels_of(color: Rgb, crossing: Crossing) -> Int {
+  var picture = Picture.new(80, 19, :painted), count = 0
+  draw(edit picture, Camera.new(picture), crossing)
+  for y in 0..picture.height {
+    for x in 0..picture.width {
+      if picture.at(x, y) == color { count += 1 }
+    }
+  }
+
+  count
+}
+
+test "the walker starts high over the river, and ends on the far platform" {
+  var game = Game.new(1)
+  start = game.crossing
+  walk_to_the_end(edit game, is_steady: true)
+  expect meters_ahead(start) == 20.0 and meters_ahead(game.crossing) == 0.0
+  expect pixels_of(river, start) > 0 and pixels_of(river, game.crossing) == 0
+  expect pixels_of(planks, game.crossing) > pixels_of(planks, start)
+}
