@@ -1,4 +1,5 @@
 import ./picture { Look }
+import ./pixels { pixels_in }
 import ./players { walk_to_the_end }
 
 // Measures the angle from the feet to the middle of the head, in degrees, by looking at pixels.
@@ -8,13 +9,9 @@ fn drawn_lean(walker: Walker, columns: Size, rows: Size) -> F64 {
   draw_body(edit picture, pose_on_rope(camera, walker), walker, 1.15)
 
   var right = 0.0, up = 0.0
-  for y in 0..picture.height {
-    for x in 0..picture.width {
-      if picture.at(x, y) == hair {
-        right += F64(x) + 0.5 - camera.feet.x
-        up += camera.feet.y - F64(y) - 0.5
-      }
-    }
+  for (x, y) in pixels_in(picture, hair) {
+    right += F64(x) + 0.5 - camera.feet.x
+    up += camera.feet.y - F64(y) - 0.5
   }
 
   right.atan2(up).to_degrees()

@@ -1,16 +1,11 @@
 import ./game { Game }
+import ./pixels { pixels_in }
 import ./players { walk_to_the_end }
 
 fn pixels_of(color: Rgb, crossing: Crossing) -> Int {
-  var picture = Picture.new(80, 19, :painted), count = 0
+  var picture = Picture.new(80, 19, :painted)
   draw(edit picture, Camera.new(picture), crossing)
-  for y in 0..picture.height {
-    for x in 0..picture.width {
-      if picture.at(x, y) == color { count += 1 }
-    }
-  }
-
-  count
+  pixels_in(picture, color).size
 }
 
 test "the walker starts high over the river, and ends on the far platform" {

@@ -3,10 +3,11 @@ import extra/term_ui as ui
 import extra/tui { Frame, Key }
 import ./camera { Camera }
 import ./figure
+import ./flags
 import ./game { Command, Game }
 import ./gorge
 import ./picture { Look, Picture }
-import ./walker { degree, tick_time }
+import ./walker { degree, tick_time, ticks_per_second }
 
 const bindings: List<(Key, Command)> = [
   (:left, :move(:slide(:left))),
@@ -47,6 +48,8 @@ fn draw(edit frame: Frame, game: Game, look: Look) {
   var scene = Picture.new(frame.columns, frame.rows, look)
   camera = Camera.new(scene)
   gorge.draw(edit scene, camera, game.crossing)
+  seconds = F64(game.crossing.ticks + game.ticks_since_end) / F64(ticks_per_second)
+  flags.draw(edit scene, camera, game.crossing, seconds)
   figure.draw(edit scene, camera, game)
   scene.show(edit frame, 0)
 }

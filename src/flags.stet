@@ -1,0 +1,110 @@
+// Draws the wind: the flags on either side of the rope, and the streaks that sweep in with a gust.
+import ./camera { Camera }
+import ./crossing { Crossing }
+import ./gorge { meters_ahead }
+import ./gust { Signal, Strength, warning_ticks }
+import ./picture { Picture, Point, Rgb, rgb }
+
+const line = rgb(0x5c5070)
+const staff = rgb(0x9a8fa8)
+const limp_cloth = rgb(0xc8c0d0)
+const streak = rgb(0xb8c4e8)
+
+// In meters. A flag flies one band for each unit of strength.
+const flag_spacing = 5
+const line_offset = 1.9
+const staff_height = 0.75
+const band_length = 0.3
+
+pub table strength_color(strength: Strength) -> Rgb {
+  1 => rgb(0x5fe88a)
+  2 => rgb(0xffe14d)
+  3 => rgb(0xff9a2e)
+  4 => rgb(0xff4545)
+  5 => rgb(0xff5ce1)
+}
+
+pub fn draw(edit picture: Picture, camera: Camera, crossing: Crossing, seconds: F64) {
+  signal = crossing.wind.flags()
+
+  // The last pair stands behind the far platform, so some are in view right to the end.
+  last = meters_ahead(crossing) + 2.5
+  for right in [-line_offset, line_offset] {
+    if picture.look is :painted {
+      picture.stroke(camera.project(right, 0.0, -2.0), camera.project(right, 0.0, last), 0.0, line)
+    }
+
+    for pair in 0..=crossing.meters() / flag_spacing {
+      ahead = last - F64(pair * flag_spacing)
+
+      // Farther off than this, the flags would run together.
+      if -2.0 < ahead < 16.0 {
+        draw_flag(edit picture, camera, right, ahead, signal, seconds + F64(pair))
+      }
+    }
+  }
+
+  if signal is some(gust) and picture.look is :painted { draw_streaks(edit picture, gust, seconds) }
+}
+
+fn draw_flag(
+  edit picture: Picture,
+  camera: Camera,
+  right: F64,
+  ahead: F64,
+  signal: Signal?,
+  seconds: F64,
+) {
+  scale = camera.scale(ahead)
+  top = camera.project(right, staff_height, ahead)
+  picture.stroke(camera.project(right, 0.0, ahead), top, 0.02 * scale, staff)
+  shown = signal else {
+    hem = Point { x: top.x + 0.04 * scale * (2.0 * seconds).sin(), y: top.y + 0.35 * scale }
+    return picture.stroke(top, hem, 0.08 * scale, limp_cloth)
+  }
+
+  sag = if shown.phase is :easing { 0.6 } else { 0.0 }
+  flutter = if shown.phase is :blowing { 16.0 } else { 9.0 }
+  color = strength_color(shown.strength)
+  var from = top
+  for band in 1..=shown.strength {
+    reach = band_length * F64(band) * scale
+    to = Point {
+      x: top.x + F64(shown.side.sign) * reach,
+      y: top.y + sag * reach + 0.06 * scale * (flutter * seconds - 1.5 * F64(band)).sin(),
+    }
+
+    picture.stroke(
+      from,
+      to,
+      (0.15 - 0.015 * F64(band)) * scale,
+      if band % 2 == 1 { color } else { color.mix(rgb(0xffffff), 0.6) },
+    )
+    from = to
+  }
+}
+
+// The streaks come in from upwind, and reach the walker just as the gust does.
+fn draw_streaks(edit picture: Picture, signal: Signal, seconds: F64) {
+  (front, count) = match signal.phase {
+    :coming(ticks_left) => (0.5 - 0.5 * F64(ticks_left) / F64(warning_ticks), 4 * signal.strength)
+    :blowing => (1.0, 4 * signal.strength)
+    :easing => (1.0, signal.strength)
+  }
+
+  (width, height) = (F64(picture.width), F64(picture.height))
+  for index in 0..count {
+    // These multiples scatter the streaks evenly. `head` is a share of the width, from upwind.
+    head = fraction(0.37 * F64(index * index) + seconds * (0.6 + 0.15 * F64(signal.strength)))
+    y = (height * fraction(0.2 + 0.618 * F64(index))).floor() + 0.5
+    if head > front { continue }
+
+    x = if signal.side is :right { head * width } else { (1.0 - head) * width }
+    tail = x - F64(signal.side.sign) * 0.08 * width
+    picture.fill(Point { x: min(x, tail), y }, Point { x: max(x, tail), y }, streak, point => {
+      if point.y == y { 0.6 * (point.x - tail) / (x - tail) } else { 0.0 }
+    })
+  }
+}
+
+fn fraction(x: F64) -> F64 { x - x.floor() }
