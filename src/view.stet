@@ -5,9 +5,10 @@ import ./camera { Camera }
 import ./figure
 import ./flags
 import ./game { Command, Game }
+import ./gauges
 import ./gorge
 import ./picture { Look, Picture }
-import ./walker { degree, tick_time, ticks_per_second }
+import ./walker { tick_time, ticks_per_second }
 
 const bindings: List<(Key, Command)> = [
   (:left, :move(:slide(:left))),
@@ -39,19 +40,19 @@ pub fn show(edit game: Game, look: Look) {
   // Beats that were missed aren't made up, since the player couldn't have seen those ticks.
   if ui.every("tick", tick_time) { game.tick() }
 
-  walker = game.crossing.walker
-  ui.label("LEAN {walker.lean / degree}°  POLE {walker.pole.aim}")
   ui.canvas((edit frame) => draw(edit frame, game, look))
 }
 
 fn draw(edit frame: Frame, game: Game, look: Look) {
-  var scene = Picture.new(frame.columns, frame.rows, look)
+  var scene =
+    Picture.new(frame.columns, max(frame.rows - gauges.rows_above - gauges.rows_below, 0), look)
   camera = Camera.new(scene)
   gorge.draw(edit scene, camera, game.crossing)
   seconds = F64(game.crossing.ticks + game.ticks_since_end) / F64(ticks_per_second)
   flags.draw(edit scene, camera, game.crossing, seconds)
   figure.draw(edit scene, camera, game)
-  scene.show(edit frame, 0)
+  scene.show(edit frame, gauges.rows_above)
+  gauges.draw(edit frame, game)
 }
 
 // Caps Lock shouldn't cost anyone a fall.

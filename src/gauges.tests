@@ -1,0 +1,35 @@
+import ./walker { Walker }
+
+fn row_drawn_by(draw_row: fn(edit Frame)) -> Text {
+  var frame = Frame.new((80, 1))
+  draw_row(edit frame)
+  "{frame.text().trim()}"
+}
+
+test "the wind row gives a gust's direction, strength and timing" {
+  (flags, expected) = each(
+    (none, "calm"),
+    (some(Signal { side: :left, strength: 3, phase: :coming(50) }), "<<< GUST 3 in 2.0 s <<<"),
+    (some(Signal { side: :right, strength: 1, phase: :coming(1) }), "> GUST 1 in 0.1 s >"),
+    (some(Signal { side: :right, strength: 5, phase: :blowing }), ">>>>> GUST 5 blowing  >>>>>"),
+    (some(Signal { side: :left, strength: 2, phase: :easing }), "<< GUST 2 easing   <<"),
+  )
+  expect row_drawn_by((edit frame) => draw_wind(edit frame, 0, flags)) == expected
+}
+
+test "the lean gauge has a cell to a degree" {
+  expect row_drawn_by((edit frame) => draw_lean(edit frame, 0, -12_460_000))
+    == "LEAN  ╳─────────────────█───────────┼─────────────────────────────╳  12.4°"
+}
+
+test "the pole gauge shows a tap at once, and the pole behind it" {
+  var walker = Walker.new()
+  walker.slide_pole(:right)
+  walker.slide_pole(:right)
+  expect row_drawn_by((edit frame) => draw_pole(edit frame, 0, walker.pole))
+    == "POLE  · · · · · · · ■ · ◇ · · · · ·"
+
+  for _ in 0..20 { walker.tick(0) }
+  expect row_drawn_by((edit frame) => draw_pole(edit frame, 0, walker.pole))
+    == "POLE  · · · · · · · | · ◆ · · · · ·"
+}
