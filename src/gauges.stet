@@ -102,8 +102,8 @@ fn draw_lean(edit frame: Frame, row: Int, lean: Lean) {
   }
 
   style = Style { color: lean_color(lean), bold: true }
-  frame.put(middle + reach + 2, row, "{tenths_text(lean_reading(lean))}°".pad_start(6), style)
   frame.put(middle + needle_cell(lean, reach), row, "█", style)
+  frame.put(middle + reach + 3, row, "{tenths_text(lean_reading(lean))}°".pad_start(5), style)
 }
 
 // The diamond jumps at a tap, and the block follows it as the pole does.

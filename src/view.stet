@@ -1,6 +1,7 @@
 // What the screen shows, and what each key does.
 import extra/term_ui as ui
 import extra/tui { Frame, Key }
+import ./banner
 import ./camera { Camera }
 import ./figure
 import ./flags
@@ -9,6 +10,10 @@ import ./gauges
 import ./gorge
 import ./picture { Look, Picture }
 import ./walker { tick_time, ticks_per_second }
+
+// On a smaller screen the gauges and the flags can't be read.
+const min_columns = 60
+const min_rows = 18
 
 const bindings: List<(Key, Command)> = [
   (:left, :move(:slide(:left))),
@@ -27,9 +32,16 @@ const bindings: List<(Key, Command)> = [
 
 // This runs again after every key or timer, so it changes the game only inside a handler.
 pub fn show(edit game: Game, look: Look) {
+  ui.with_size(
+    (columns, rows) => play(edit game, look, columns >= min_columns and rows >= min_rows)
+  )
+}
+
+fn play(edit game: Game, look: Look, has_room: Bool) {
   // **Only the timer moves time.** Each of its beats is worth one tick at most.
   claim before Game.tick(_) { last ui.every(_, tick_time) returned true }
   claim Game.tick.calls.size <= 1
+  claim if not has_room { Game.tick never called }
 
   for (key, command) in bindings {
     if is_pressed_in_either_case(key) { game.press(command) }
@@ -38,14 +50,19 @@ pub fn show(edit game: Game, look: Look) {
   if is_pressed_in_either_case(:char('q')) { ui.quit() }
 
   // Beats that were missed aren't made up, since the player couldn't have seen those ticks.
-  if ui.every("tick", tick_time) { game.tick() }
+  if ui.every("tick", tick_time) {
+    if has_room { game.tick() } else { game.pause() }
+  }
 
-  ui.canvas((edit frame) => draw(edit frame, game, look))
+  if has_room {
+    ui.canvas((edit frame) => draw(edit frame, game, look))
+  } else {
+    ui.text("Paused. Make the terminal at least {min_columns} by {min_rows}, or press Q to quit.")
+  }
 }
 
 fn draw(edit frame: Frame, game: Game, look: Look) {
-  var scene =
-    Picture.new(frame.columns, max(frame.rows - gauges.rows_above - gauges.rows_below, 0), look)
+  var scene = Picture.new(frame.columns, frame.rows - gauges.rows_above - gauges.rows_below, look)
   camera = Camera.new(scene)
   gorge.draw(edit scene, camera, game.crossing)
   seconds = F64(game.crossing.ticks + game.ticks_since_end) / F64(ticks_per_second)
@@ -53,6 +70,7 @@ fn draw(edit frame: Frame, game: Game, look: Look) {
   figure.draw(edit scene, camera, game)
   scene.show(edit frame, gauges.rows_above)
   gauges.draw(edit frame, game)
+  banner.draw(edit frame, gauges.rows_above, game)
 }
 
 // Caps Lock shouldn't cost anyone a fall.

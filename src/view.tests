@@ -1,5 +1,6 @@
 // A Session runs the view with no terminal.
 import extra/tui { Frame }
+import ./players { walk_to_the_end }
 
 const left = "\x1b[D"
 const right = "\x1b[C"
@@ -48,4 +49,48 @@ test "time that the player didn't see, as after Ctrl-Z, isn't made up" {
   var sitting = Sitting.new()
   _ = sitting.play(up, 1m)
   expect sitting.game.crossing.ticks == 1
+}
+
+test "the title waits for a key, and P pauses" {
+  var sitting = Sitting.new()
+  expect sitting.play("", 5s).text().contains("TIGHTROPE IN THE WIND")
+  expect not sitting.play(up).text().contains("TIGHTROPE")
+  expect sitting.play("p").text().contains("PAUSED") and sitting.game.crossing.ticks == 1
+}
+
+test "one key retries after a fall" {
+  var sitting = Sitting.new()
+  walk_to_the_end(edit sitting.game, is_steady: false)
+  expect sitting.play(left).text().contains("YOU FELL")
+  screen = sitting.play(each("r", "R", " ", "\r")).text()
+  expect not screen.contains("YOU FELL")
+    and screen.contains("0/20 m")
+    and screen.contains("FALLS 1")
+}
+
+test "the far platform shows the points, and leads to the next rope" {
+  var sitting = Sitting.new()
+  walk_to_the_end(edit sitting.game, is_steady: true)
+  expect sitting.play("").text().contains("ACROSS! +{sitting.game.score}")
+  expect sitting.play(" ").text().contains("CROSSING 2  0/25 m")
+}
+
+test "the game doesn't run while the screen is too small to show it" {
+  var sitting = Sitting.new()
+  _ = sitting.play(up)
+  sitting.session.resize(each((59, 24), (80, 17)))
+  for _ in 0..5 { expect sitting.play(up).text().contains("at least 60 by 18") }
+
+  sitting.session.resize((60, 18))
+  expect sitting.play("").text().contains("PAUSED") and sitting.game.crossing.ticks == 1
+}
+
+test "any keys can be played on a screen of any size" (columns: u8, rows: u8, choices: List<u8>) {
+  var sitting = Sitting.new(size: (Int(columns % 100), Int(rows % 40)))
+  sitting.look = each(Look.all)
+  for choice in choices.first_items(8) {
+    events = sitting.session.active_events()
+    sitting.session.send_event(events[choice % events.size])
+    expect sitting.play("").columns == columns % 100
+  }
 }
