@@ -35,3 +35,12 @@ test "it says so if there's no terminal" {
   Terminal.attached = false
   expect main() == 1 and Log.lines.any(line => line.contains("can't use the terminal"))
 }
+
+test "it paints the scenery only where there are colors enough" {
+  run_as_written()
+  (name, value, is_painted) = each(("COLORTERM", "truecolor", true), ("NO_COLOR", "1", false))
+  Env.vars["TERM"] = "xterm"
+  Env.vars[name] = value
+  Stdin.after(100ms, "q")
+  expect main() == 0 and Stdout.out.contains("48;2;") == is_painted
+}

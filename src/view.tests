@@ -1,6 +1,9 @@
 // A Session runs the view with no terminal.
 import extra/tui { Frame }
+import ./gust { Phase, Signal, Strength }
 import ./players { walk_to_the_end }
+import ./steady { Sight, SteadyPlayer }
+import ./walker { Side, degree }
 
 const left = "\x1b[D"
 const right = "\x1b[C"
@@ -93,4 +96,53 @@ test "any keys can be played on a screen of any size" (columns: u8, rows: u8, ch
     sitting.session.send_event(events[choice % events.size])
     expect sitting.play("").columns == columns % 100
   }
+}
+
+// Reads the lean from its gauge: the size from the number, and the side from the needle.
+fn read_lean(row: Str) -> Int {
+  number = row.words().last() else panic("the lean gauge is missing")
+  tenths = number.replace(".", "").trim_suffix("°").to_int() else panic("{number} isn't a lean")
+  needle = row.char_list().find('█') else panic("the needle is missing")
+  (needle - 40).sign() * tenths * degree / 10
+}
+
+// Reads a row such as "<< GUST 2 in 1.4 s <<".
+fn read_flags(row: Str) -> Signal? {
+  [arrows, "GUST", _, timing, rest, ..] = row.words().list() else return none
+  phase: Phase = match timing {
+    "in" => :coming((try rest.replace(".", "").to_int()) * ticks_per_second / 10)
+    "blowing" => :blowing
+    else => :easing
+  }
+
+  side: Side = if arrows.starts_with("<") { :left } else { :right }
+  Signal { side, strength: Strength(arrows.size), phase }
+}
+
+test "a steady player gets across on what the screen shows, and every frame has the true lean" {
+  set_time_limit(120s)
+  var sitting = Sitting.new(size: (80, 18)), player = SteadyPlayer.new()
+  sitting.look = :silhouettes
+  for _ in 0..3 {
+    walk_to_the_end(edit sitting.game, is_steady: true)
+    sitting.game.press(:go_on)
+  }
+
+  var keys = "{up}", leans: List<Int> = [0, 0, 0, 0, 0]
+  while sitting.game.is_on_rope() {
+    screen = sitting.play(keys).text()
+    rows = screen.lines()
+    lean = read_lean(rows[15])
+    expect (lean - sitting.game.crossing.walker.lean).abs() <= degree / 2
+
+    drift = (lean - leans[leans.size - 5]) * ticks_per_second / 5
+    leans.push(lean)
+    keys = match player.watch(Sight { lean, drift, flags: read_flags(rows[1]) }) {
+      some(:left) => left
+      some(:right) => right
+      none => ""
+    }
+  }
+
+  expect sitting.game.crossing.level == 4 and sitting.game.crossing.outcome() == :across
 }

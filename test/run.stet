@@ -1,6 +1,5 @@
-// Types into the built program, PROGRAM, on a terminal of its own, and checks what it draws.
-//
-// Keep this to starting, a key or two and quitting. Test whole screens with a ui.Session.
+// Plays the built program, PROGRAM, on a terminal of its own: holds a key down against the real
+// clock, falls, retries and quits.
 import exec
 import net
 import settings
@@ -8,8 +7,10 @@ import tasks
 import extra/tui
 
 // Plays the program's output on `screen`, which is a terminal emulator, until that shows `text`.
-fn wait_for(terminal: net.Conn, edit screen: tui.Pane, text: Str) {
+// The held keys are typed again at each piece of output.
+fn wait_for(terminal: net.Conn, edit screen: tui.Pane, text: Str, held: Str = "") {
   while not screen.frame(0).text().contains(text) {
+    if not held.is_empty() { terminal.add(held.bytes) }
     output = tasks.limit_waits(10s, () => terminal.next()) catch _ { none }
     _ = screen.push(output else panic("it didn't show {text}, but {screen.frame(0).text()}"))
   }
@@ -25,13 +26,20 @@ fn main() {
     input_permit: exec.any_input(),
   }
 
-  // To pass arguments, write "{program} ARG" in place of `program`.
   :started(child) = exec.start(program, options) else panic("it didn't start")
   terminal = Exec.stream(child, :input) else panic("it has no terminal")
   var screen = tui.Pane.new(80, 24, 0)
-  wait_for(terminal, edit screen, "CROSSING 1")
-  terminal.add("\x1b[C".bytes)
-  wait_for(terminal, edit screen, "| ◆")
+  wait_for(terminal, edit screen, "TIGHTROPE IN THE WIND")
+
+  // A meter is 30 ticks, and the first of them may come at once.
+  started = Clock.monotonic()
+  wait_for(terminal, edit screen, " 1/20 m", held: "wwww")
+  took = Clock.monotonic() - started
+  if took < 29 * 40ms { panic("with a key held, a meter took only {took}") }
+
+  wait_for(terminal, edit screen, "YOU FELL")
+  terminal.add("r".bytes)
+  wait_for(terminal, edit screen, " 0/20 m")
   terminal.add("q".bytes)
 
   // Read to the end, since it can't end while the terminal's buffer is full.
