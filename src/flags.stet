@@ -6,8 +6,8 @@ import ./gust { Signal, Strength, warning_ticks }
 import ./picture { Picture, Point, Rgb, rgb }
 
 const line = rgb(0x5c5070)
-const staff = rgb(0x9a8fa8)
-const limp_cloth = rgb(0xc8c0d0)
+const staff = rgb(0xd8d0e0)
+const limp_cloth = rgb(0xa89cc0)
 const streak = rgb(0xb8c4e8)
 
 // In meters. A flag flies one band for each unit of strength.
@@ -57,7 +57,7 @@ fn draw_flag(
 ) {
   scale = camera.scale(ahead)
   top = camera.project(right, staff_height, ahead)
-  picture.stroke(camera.project(right, 0.0, ahead), top, 0.02 * scale, staff)
+  picture.stroke(camera.project(right, 0.0, ahead), top, 0.025 * scale, staff)
   shown = signal else {
     hem = Point { x: top.x + 0.04 * scale * (2.0 * seconds).sin(), y: top.y + 0.35 * scale }
     return picture.stroke(top, hem, 0.08 * scale, limp_cloth)
@@ -77,7 +77,7 @@ fn draw_flag(
     picture.stroke(
       from,
       to,
-      (0.15 - 0.015 * F64(band)) * scale,
+      (0.16 - 0.1 * F64(band - 1) / F64(shown.strength)) * scale,
       if band % 2 == 1 { color } else { color.mix(rgb(0xffffff), 0.6) },
     )
     from = to

@@ -20,7 +20,7 @@ const strong = Style { bold: true }
 pub fn draw(edit frame: Frame, game: Game) {
   walker = game.crossing.walker
   draw_progress(edit frame, 0, game)
-  draw_wind(edit frame, 1, game.crossing.wind.flags())
+  if game.is_on_rope() { draw_wind(edit frame, 1, game.crossing.wind.flags()) }
   draw_lean(edit frame, frame.rows - 3, walker.lean)
   draw_pole(edit frame, frame.rows - 2, walker.pole)
   draw_arms(edit frame, frame.rows - 2, game.crossing)
