@@ -17,3 +17,14 @@
 5. Holding a key down never makes the game, or my walk, go faster.
 6. The pole always answers a moment late, and a lean that I leave alone gets worse.
 7. Each crossing is longer than the last and the wind builds, and after a fall one key retries.
+
+## Other rules that a player would notice
+- The game waits at the title for a key. A retry or the next rope starts at once, with three seconds
+  of calm.
+- A retry starts the same rope from its beginning, in a new wind, and costs no points.
+- The first rope is 20 m and each adds 5 m, without end. The wind stops getting worse at the ninth.
+- A lean of 30° on the very last step is a fall.
+- Any key that plays also ends a pause. A screen that's too small pauses the game.
+- If the terminal can't keep up, or after Ctrl-Z, the game loses that time and doesn't catch up.
+- Worn-out arms never cause a fall by themselves. Ten seconds of walking rests them fully.
+- Nothing is saved, so the score lasts until you quit.

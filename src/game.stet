@@ -2,6 +2,7 @@
 // and time only by `tick`.
 import random { Rng }
 import ./crossing { Crossing, Move }
+import ./walker { degree }
 
 pub type Command = move(Move) | pause | go_on
 
@@ -69,6 +70,10 @@ spec fn is_same_moment(a: Crossing, b: Crossing) -> Bool {
 pub fn Game.tick(edit self) {
   claim @crossing.ticks
     == old @crossing.ticks + if (old self).is_on_rope() and not old @is_paused { 1 } else { 0 }
+
+  // Whatever keys came before it, a tick is one tick's worth of walking and leaning.
+  claim @crossing.walker.walked <= old @crossing.walker.walked + 1
+  claim (@crossing.walker.lean - old @crossing.walker.lean).abs() <= 6 * degree
 
   if @is_paused { return }
   if not @is_on_rope() {

@@ -1,3 +1,4 @@
+import ./gust { Gust }
 import ./players { walk_to_the_end }
 
 test "the game waits for the first key, and can be paused" {
@@ -47,4 +48,20 @@ test "the retry key doesn't restart a crossing that's under way" {
   game.tick()
   game.press(:go_on)
   expect game.crossing.walker.walked == 1
+}
+
+fn first_gust(game: Game) -> Gust? {
+  var wind = copy game.crossing.wind
+  while wind.gust is none { wind.tick() }
+  wind.gust
+}
+
+test "a seed decides the wind, and a retry brings a new one" {
+  var game = Game.new(5)
+  first = first_gust(game)
+  expect first == first_gust(Game.new(5)) and first != first_gust(Game.new(6))
+
+  walk_to_the_end(edit game, is_steady: false)
+  game.press(:go_on)
+  expect first_gust(game) != first
 }

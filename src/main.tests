@@ -44,3 +44,8 @@ test "it paints the scenery only where there are colors enough" {
   Stdin.after(100ms, "q")
   expect main() == 0 and Stdout.out.contains("48;2;") == is_painted
 }
+
+test "a seed that isn't a number is refused" {
+  Env.arguments = ["--seed", "gale"]
+  expect main() == 2
+}
