@@ -8,6 +8,10 @@
   0.28 s late, and taps at most five times a second. A gust counts as survivable if that player
   never passes 20° in it and settles again afterward: both standing and walking, from a 3° lean
   either way with worn-out arms, and also coming straight from the gusts before it.
+- Is a gust fair if it can fell a steady walker who stops and starts? Here it isn't, so no gust is
+  stronger than 3, and no lull is shorter than 1.6 s. With gusts of 4, a steady walker who stopped
+  at random fell in one of 550 tries at the ninth rope. The price is a gentler wind from the sixth
+  on, and the flags for 4 and 5 never fly. Both limits are at the top of src/wind.stet.
 
 ## Rules that must always hold
 1. I never get a gust that a steady walker couldn't survive with this slow pole.
@@ -22,7 +26,8 @@
 - The game waits at the title for a key. A retry or the next rope starts at once, with three seconds
   of calm.
 - A retry starts the same rope from its beginning, in a new wind, and costs no points.
-- The first rope is 20 m and each adds 5 m, without end. The wind stops getting worse at the ninth.
+- The first rope is 20 m and each adds 5 m, without end. The wind stops getting worse at the eighth,
+  where every gust has a strength of 3.
 - A lean of 30° on the very last step is a fall.
 - Any key that plays also ends a pause. A screen that's too small pauses the game.
 - If the terminal can't keep up, or after Ctrl-Z, the game loses that time and doesn't catch up.

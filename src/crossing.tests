@@ -1,3 +1,4 @@
+import random
 import ./players { steady_move }
 import ./steady { SteadyPlayer }
 
@@ -32,6 +33,34 @@ test "a steady walker gets across at any level" (seed: u64, later: u8, habit: Ha
 test "a steady walker gets across in winds where a firmer hand swung off the rope" {
   expect play_steadily(6, each(761, 995), :stops_and_starts).outcome() == :across
   expect play_steadily(8, each(327, 842), :dawdles).outcome() == :across
+}
+
+// Stops or sets off at random moments, which are `spell` ticks apart on average.
+fn play_fitfully(level: Level, seed: u64, spell: Int) -> Crossing {
+  var crossing = Crossing.new(level, seed), player = SteadyPlayer.new()
+  var whims = random.new(seed +% 77)
+  while crossing.outcome() is none {
+    if whims.below(spell) == 0 {
+      crossing.make_move(if crossing.walker.is_walking { :stand } else { :walk })
+    }
+
+    if steady_move(edit player, crossing) is some(move) { crossing.make_move(move) }
+    crossing.tick()
+  }
+
+  crossing
+}
+
+test "a steady walker who stops and starts at random gets across" (seed: u64, later: u8) {
+  set_time_limit(120s)
+  expect play_fitfully(1 + Int(later % 12), seed, each(15, 40, 100)).outcome() == :across
+}
+
+// The last of these fell in lulls of less than 40 ticks, and the rest in gusts of strength 4.
+test "a steady walker who stops and starts gets across with the seeds that once felled one" {
+  (level, seed, spell) =
+    each((6, 4171, 100), (7, 416, 40), (8, 834, 70), (9, 720, 40), (9, 978, 100), (9, 21577, 40))
+  expect play_fitfully(level, u64(seed), spell).outcome() == :across
 }
 
 test "a steady walker who never stops, or never starts, stays within 20 degrees" (seed: u64) {

@@ -1,6 +1,6 @@
 // The wind over one crossing: a gust, its lull, and then the next, for as long as it takes.
 import random { Rng }
-import ./gust { BlowTicks, Gust, LullTicks, Signal, Strength, max_strength }
+import ./gust { BlowTicks, Gust, LullTicks, Signal, Strength }
 import ./steady { Understudy, is_survivable }
 import ./walker { Force, Walker, ticks_per_second }
 
@@ -8,6 +8,11 @@ import ./walker { Force, Walker, ticks_per_second }
 pub type Level = Size where it >= 1
 
 const opening_calm = 3 * ticks_per_second
+
+// Harsher gusts than this can pass their rehearsals, and still fell a steady walker who stops and
+// starts: the pole has too little room to spare, or a swing too little time to die down.
+const strongest_fair_gust = 3
+const shortest_fair_lull = 40
 
 pub type Wind {
   level: Level,
@@ -21,14 +26,16 @@ pub type Wind {
 }
   // **Fair gusts.** The only gust that can blow is one that passed its rehearsals.
   claim if @gust is some(blowing) { is_survivable(blowing) }
+  claim if @gust is some(blowing) { blowing.strength <= 3 and blowing.lull_ticks >= 40 }
 
 // Later crossings have stronger gusts and shorter lulls, until they're as much as anyone can take.
 fn propose_gust(level: Level, edit rng: Rng) -> Gust {
-  strongest = min(1 + level / 2, max_strength)
-  shortest_lull = max(110 - 10 * level, 20)
+  strongest = min(1 + level / 2, strongest_fair_gust)
+  weakest = (level / 2 - 1).clamp(1, strongest)
+  shortest_lull = max(110 - 10 * level, shortest_fair_lull)
   Gust {
     side: if rng.below(2) == 0 { :left } else { :right },
-    strength: Strength(rng.between(max(strongest - 2, 1), strongest)),
+    strength: Strength(rng.between(weakest, strongest)),
     blow_ticks: BlowTicks(rng.between(60, 150)),
     lull_ticks: LullTicks(rng.between(shortest_lull, shortest_lull + 50)),
   }
