@@ -75,6 +75,9 @@ pub fn Understudy.new(walker: Walker, is_walking: Bool) -> Understudy {
 }
 
 pub fn Understudy.tick(edit self, push: Force, flags: Signal?) {
+  claim before Walker.tick(_, wind) { wind == push }
+  claim @walker.is_walking == old @walker.is_walking
+
   if @walker.has_fallen() { return }
   if @player.watch(Sight.of(@walker, flags)) is some(side) { @walker.slide_pole(side) }
   @walker.tick(push)
@@ -82,6 +85,16 @@ pub fn Understudy.tick(edit self, push: Force, flags: Signal?) {
 
 // Rehearses a gust and its lull from here, with the game's own physics.
 pub fn Understudy.could_ride_out(self, gust: Gust) -> Bool {
+  // A rehearsal that passes has been through every tick of the gust, at its full strength.
+  claim before Understudy.tick(_, push, flags) {
+    push == gust.push(Understudy.tick.calls.size)
+      and flags == gust.signal(Understudy.tick.calls.size)
+  }
+
+  claim if result {
+    Understudy.tick.calls.size == 50 + gust.blow_ticks + gust.lull_ticks
+  }
+
   var trial = copy self
   for age in 0..gust.ticks() {
     trial.tick(gust.push(age), gust.signal(age))
@@ -96,6 +109,11 @@ pub fn Understudy.could_ride_out(self, gust: Gust) -> Bool {
 // A player may meet a gust leaning either way, and standing or at any step of the gait. So each of
 // those is rehearsed, and with worn-out arms.
 pub fn is_survivable(gust: Gust) -> Bool {
+  claim before Understudy.could_ride_out(_, rehearsed) { rehearsed == gust }
+  claim if result {
+    Understudy.could_ride_out.calls.size == 21 and not Understudy.could_ride_out returned false
+  }
+
   for lean in [-start_lean, 0, start_lean] {
     standing = Understudy.new(Walker.new(lean, max_fatigue), is_walking: false)
     if not standing.could_ride_out(gust) { return false }

@@ -27,6 +27,8 @@ pub type Wind {
   // **Fair gusts.** The only gust that can blow is one that passed its rehearsals.
   claim if @gust is some(blowing) { is_survivable(blowing) }
   claim if @gust is some(blowing) { blowing.strength <= 3 and blowing.lull_ticks >= 40 }
+  // With none of them, every gust would pass that rehearsal.
+  claim @understudies.map(understudy => understudy.walker.is_walking) == [true, false]
 
 // Later crossings have stronger gusts and shorter lulls, until they're as much as anyone can take.
 fn propose_gust(level: Level, edit rng: Rng) -> Gust {
@@ -64,6 +66,13 @@ pub fn Wind.tick(edit self) {
   claim (@gust == old @gust and @age == old @age + 1) or @age == 0
   claim if @age == 0 {
     @gust is some(next) and @understudies.all(understudy => understudy.could_ride_out(next))
+  }
+
+  // **Nothing is cut short.** A new gust waits for the whole of the last one's warning, blow and
+  // lull, or for three seconds of calm if it's the first.
+  claim if @age == 0 {
+    old @age + 1
+      >= if old @gust is some(last) { 50 + last.blow_ticks + last.lull_ticks } else { 75 }
   }
 
   push = @push()

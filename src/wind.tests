@@ -1,3 +1,6 @@
+import ./crossing { Crossing }
+import ./players { steady_move }
+import ./steady { SteadyPlayer }
 import ./walker { notch }
 
 // The wind's average push over five minutes, in hundredths of a notch.
@@ -43,5 +46,27 @@ test "whenever the wind pushes, the flags have said so for two seconds" (seed: u
     }
 
     wind.tick()
+  }
+}
+
+test "what's rehearsed is what's played, tick for tick" (seed: u64, later: u8) {
+  (move, understudy) = each((crossing.Move.walk, 0), (:stand, 1))
+  var played = Crossing.new(1 + Int(later % 12), seed), player = SteadyPlayer.new()
+  played.make_move(move)
+  for _ in 0..20 * ticks_per_second {
+    if steady_move(edit player, played) is some(tap) { played.make_move(tap) }
+    played.tick()
+    expect played.walker == played.wind.understudies[understudy].walker
+  }
+}
+
+// If an understudy got into trouble, every proposal would fail, and the wind would never blow
+// again.
+test "the next gust comes within a second of the end of a lull" (seed: u64, later: u8) {
+  var wind = Wind.new(1 + Int(later % 12), seed)
+  for _ in 0..60 * ticks_per_second {
+    wind.tick()
+    due = if wind.gust is some(latest) { latest.ticks() } else { opening_calm }
+    expect wind.age <= due + ticks_per_second
   }
 }
