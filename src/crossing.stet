@@ -1,4 +1,5 @@
 // One try at one rope: the walker, the wind, and how it's going.
+import ./gust { Signal }
 import ./walker { Side, Walker, degree, ticks_per_meter, ticks_per_second }
 import ./wind { Level, Wind }
 
@@ -18,6 +19,19 @@ pub type Crossing {
   pub readonly wind: Wind,
   pub readonly ticks: Size = 0,
   poised_ticks: Size = 0,
+  // What the flags showed before each tick so far.
+  flown: ProofOnly<List<Signal?>> = proof_only([]),
+}
+  claim @flown.size == @ticks and @wind.age <= @ticks
+  claim if @wind.gust is some(latest) {
+    every age in 0..@wind.age { @flown[@ticks - @wind.age + age] == latest.signal(age) }
+  }
+
+// Whether the flags give this push's direction, and at least its strength.
+spec fn warns_of(flags: Signal?, push: Int) -> Bool {
+  flags is some(shown)
+    and (shown.side is :right) == (push > 0)
+    and push.abs() <= shown.strength * 4 * degree
 }
 
 pub fn Crossing.new(level: Level, seed: u64) -> Crossing {
@@ -46,6 +60,19 @@ pub fn Crossing.make_move(edit self, move: Move) {
 pub fn Crossing.tick(edit self) {
   require @outcome() is none
 
+  // The walker feels the wind's push, which is the one that was rehearsed, and no other.
+  spec push = (old @wind).push()
+  claim @walker == (old @walker).after_tick(push)
+  claim Wind.tick.calls.size == 1
+
+  // **Fair warning, as it's felt.** The flags show that push now, and have at every tick of the
+  // last two seconds.
+  claim @flown == old @flown + [(old @wind).flags()]
+  claim if push != 0 {
+    @ticks > 50 and every tick in @ticks - 51..@ticks { warns_of(@flown[tick], push) }
+  }
+
+  @flown = proof_only(@flown + [@wind.flags()])
   if @walker.is_stepping() and @walker.lean.abs() < poised_lean { @poised_ticks += 1 }
   @walker.tick(@wind.push())
   @wind.tick()

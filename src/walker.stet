@@ -105,6 +105,19 @@ pub fn Walker.tick(edit self, wind: Force) {
   claim (@lean - old @lean).abs() <= 6 * degree
   claim old @walked <= @walked <= old @walked + 1
 
+  // **Nothing unseen.** All that tips the walker is the lean, the pole and the wind, each at its
+  // face value, and a step's wobble. That's a shove of up to 15 degrees, and a quarter of the lean.
+  claim @lean == old @lean + @spin
+  claim {
+    gain = @spin - old @spin + old @spin / drag
+    seen = old @lean + @pole.offset + wind
+    if @walked == old @walked {
+      gain == seen / inertia
+    } else {
+      (gain * inertia - seen - old @lean / 4).abs() < 15 * degree + inertia
+    }
+  }
+
   @pole.tick(@fatigue)
   var force = @lean + @pole.offset + wind
   if @is_stepping() {
@@ -117,4 +130,13 @@ pub fn Walker.tick(edit self, wind: Force) {
 
   @spin += force / inertia - @spin / drag
   @lean += @spin
+}
+
+// This is for claims, which can't call `tick`.
+pub fn Walker.after_tick(self, wind: Force) -> Walker {
+  require not @has_fallen()
+
+  var next = self
+  next.tick(wind)
+  next
 }
