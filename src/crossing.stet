@@ -49,6 +49,11 @@ pub fn Crossing.outcome(self) -> Outcome? {
   if @walker.walked >= @meters() * ticks_per_meter { :across } else { none }
 }
 
+// This names only what may differ, so that it also covers a field that's added later.
+pub spec fn Crossing.is_same_moment(self, other: Crossing) -> Bool {
+  @walker.is_same_moment(other.walker) and identical(self, Crossing { ..other, walker: @walker })
+}
+
 pub fn Crossing.make_move(edit self, move: Move) {
   match move {
     :slide(side) => @walker.slide_pole(side)

@@ -32,7 +32,7 @@ pub fn Game.pause(edit self) {
 
 pub fn Game.press(edit self, command: Command) {
   // **Keys take no time.** On the rope, no key moves the walker, the pole, the wind or the clock.
-  claim if (old self).is_on_rope() { is_same_moment(@crossing, old @crossing) }
+  claim if (old self).is_on_rope() { @crossing.is_same_moment(old @crossing) }
 
   // **One key retries,** on the same rope and at no cost in points.
   claim if (old @crossing).outcome() == :fell and command is :go_on {
@@ -55,16 +55,6 @@ pub fn Game.press(edit self, command: Command) {
       @ticks_since_end = 0
     }
   }
-}
-
-spec fn is_same_moment(a: Crossing, b: Crossing) -> Bool {
-  a.ticks == b.ticks
-    and identical(a.wind, b.wind)
-    and a.walker.lean == b.walker.lean
-    and a.walker.spin == b.walker.spin
-    and a.walker.walked == b.walker.walked
-    and a.walker.fatigue == b.walker.fatigue
-    and a.walker.pole.offset == b.walker.pole.offset
 }
 
 pub fn Game.tick(edit self) {

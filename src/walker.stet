@@ -54,6 +54,16 @@ pub type Pole {
 }
 
 fn Pole.tick(edit self, fatigue: Fatigue) {
+  // No tap is lost or jumps the queue.
+  claim @aim == old @aim and @pending[..] == (old @pending)[1..] + [@aim]
+
+  // **A heavy pole.** It closes from a tenth to a quarter of the gap to the oldest aim.
+  claim {
+    gap = (old @pending)[0] * notch - old @offset
+    gap.abs() / 10 <= (@offset - old @offset) * gap.sign() <= gap.abs() / 4
+      and (gap != 0 or @offset == old @offset)
+  }
+
   target = @pending[0] * notch
   for i in 1..pole_delay { @pending[i - 1] = @pending[i] }
   @pending[pole_delay - 1] = @aim
@@ -81,6 +91,8 @@ pub fn Walker.has_fallen(self) -> Bool { @lean.abs() >= fall_lean }
 
 // Asks for the pole to go one notch farther to that side, if it isn't at its end.
 pub fn Walker.slide_pole(edit self, side: Side) {
+  claim @pole.aim == (old @pole.aim + if side is :left { -1 } else { 1 }).clamp(-7, 7)
+
   if Notches.of(@pole.aim + side.sign) is some(aim) { @pole.aim = aim }
 }
 
@@ -118,6 +130,16 @@ pub fn Walker.tick(edit self, wind: Force) {
     }
   }
 
+  // **A lean that's left alone gets worse,** on two feet in calm air. It's too
+  // small to count if it's under a thousandth of a degree.
+  claim if wind == 0 and @pole.offset == 0 and @walked == old @walked {
+    every side in [-1, 1] {
+      if side * old @lean >= degree / 1000 and side * old @spin >= 0 {
+        side * @lean > side * old @lean and side * @spin > 0
+      }
+    }
+  }
+
   @pole.tick(@fatigue)
   var force = @lean + @pole.offset + wind
   if @is_stepping() {
@@ -139,4 +161,31 @@ pub fn Walker.after_tick(self, wind: Force) -> Walker {
   var next = self
   next.tick(wind)
   next
+}
+
+// Whether these differ only in what the player has asked for since the last tick.
+pub spec fn Walker.is_same_moment(self, other: Walker) -> Bool {
+  self == Walker { ..other, is_walking: @is_walking, pole: Pole { ..other.pole, aim: @pole.aim } }
+}
+
+// **The pole answers late.** Wherever it's aimed in each of the next five ticks, and whatever it
+// was doing already, the pole and the lean go just as they would have with no taps at all. Those
+// aims are then the next that it acts on.
+pub fn taps_are_unfelt_for_five_ticks(
+  start: Walker,
+  aims: [Notches; 5],
+  winds: [Force; 5],
+) -> Bool {
+  claim result
+
+  var tapped = start, untouched = start
+  for tick in 0..5 {
+    if tapped.has_fallen() { break }
+    tapped.pole.aim = aims[tick]
+    tapped.tick(winds[tick])
+    untouched.tick(winds[tick])
+    if tapped.pole.offset != untouched.pole.offset or tapped.lean != untouched.lean { return false }
+  }
+
+  tapped.has_fallen() or tapped.pole.pending == aims
 }
