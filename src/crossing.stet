@@ -22,6 +22,7 @@ pub type Crossing {
   // What the flags showed before each tick so far.
   flown: ProofOnly<List<Signal?>> = proof_only([]),
 }
+  claim @wind.level == @level
   claim @flown.size == @ticks and @wind.age <= @ticks
   claim if @wind.gust is some(latest) {
     every age in 0..@wind.age { @flown[@ticks - @wind.age + age] == latest.signal(age) }
@@ -35,7 +36,17 @@ spec fn warns_of(flags: Signal?, push: Int) -> Bool {
 }
 
 pub fn Crossing.new(level: Level, seed: u64) -> Crossing {
+  claim result.level == level and result.is_at_start()
+
   Crossing { level, wind: Wind.new(level, seed) }
+}
+
+// Upright, still and rested, in calm air.
+pub spec fn Crossing.is_at_start(self) -> Bool {
+  @ticks == 0
+    and @wind.gust is none
+    and @walker is Walker { lean: 0, spin: 0, fatigue: 0, walked: 0, .. }
+    and @walker.pole.is_at_rest()
 }
 
 pub fn Crossing.meters(self) -> Int { 15 + 5 * @level }
@@ -44,6 +55,7 @@ pub fn Crossing.meters(self) -> Int { 15 + 5 * @level }
 pub fn Crossing.outcome(self) -> Outcome? {
   // **Only a lean can fell you.**
   claim (result == :fell) == (@walker.lean.abs() >= 30 * degree)
+  claim (result == :across) == (result != :fell and @walker.walked >= 30 * @meters())
 
   if @walker.has_fallen() { return :fell }
   if @walker.walked >= @meters() * ticks_per_meter { :across } else { none }
@@ -69,6 +81,7 @@ pub fn Crossing.tick(edit self) {
   spec push = (old @wind).push()
   claim @walker == (old @walker).after_tick(push)
   claim Wind.tick.calls.size == 1
+  claim @level == old @level
 
   // **Fair warning, as it's felt.** The flags show that push now, and have at every tick of the
   // last two seconds.

@@ -27,6 +27,8 @@ pub fn Game.new(seed: u64) -> Game {
 pub fn Game.is_on_rope(self) -> Bool { @crossing.outcome() is none }
 
 pub fn Game.pause(edit self) {
+  claim identical(@crossing, old @crossing)
+
   if @is_on_rope() { @is_paused = true }
 }
 
@@ -38,9 +40,16 @@ pub fn Game.press(edit self, command: Command) {
   claim if (old @crossing).outcome() == :fell and command is :go_on {
     @is_on_rope()
       and not @is_paused
-      and @crossing.ticks == 0
+      and @crossing.is_at_start()
       and @crossing.level == old @crossing.level
       and @score == old @score
+  }
+
+  // From the far platform, the same key leads to a longer rope.
+  claim if (old @crossing).outcome() == :across and command is :go_on {
+    @crossing.is_at_start()
+      and @crossing.level == old @crossing.level + 1
+      and @crossing.meters() > (old @crossing).meters()
   }
 
   match @crossing.outcome() {
@@ -64,6 +73,13 @@ pub fn Game.tick(edit self) {
   // Whatever keys came before it, a tick is one tick's worth of walking and leaning.
   claim @crossing.walker.walked <= old @crossing.walker.walked + 1
   claim (@crossing.walker.lean - old @crossing.walker.lean).abs() <= 6 * degree
+
+  // So all that's proved of a crossing's tick holds of the game that's played.
+  claim if @crossing.ticks == old @crossing.ticks {
+    identical(@crossing, old @crossing)
+  } else {
+    @crossing.walker == (old @crossing.walker).after_tick((old @crossing.wind).push())
+  }
 
   if @is_paused { return }
   if not @is_on_rope() {

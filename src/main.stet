@@ -6,9 +6,14 @@ import io
 import screen_io { ScreenIo }
 import terminal
 import extra/term_ui as ui
+import ./crossing
 import ./game { Game }
 import ./picture { Look }
 import ./view
+
+// Time has one way in, which is the timer in `view.play`.
+claim never uses Game.tick except [view.play]
+claim never uses crossing.Crossing.tick except [Game.tick]
 
 // Cross a gusty gorge on a tightrope.
 data Options {

@@ -39,7 +39,7 @@ pub fn show(edit game: Game, look: Look) {
 
 fn play(edit game: Game, look: Look, has_room: Bool) {
   // **Only the timer moves time.** Each of its beats is worth one tick at most.
-  claim before Game.tick(_) { last ui.every(_, tick_time) returned true }
+  claim before Game.tick(_) { last ui.every("tick", 40ms) returned true }
   claim Game.tick.calls.size <= 1
   claim if not has_room { Game.tick never called }
 

@@ -53,6 +53,10 @@ pub type Pole {
   pub readonly offset: Force = 0,
 }
 
+pub spec fn Pole.is_at_rest(self) -> Bool {
+  @aim == 0 and @offset == 0 and every aim in @pending { aim == 0 }
+}
+
 fn Pole.tick(edit self, fatigue: Fatigue) {
   // No tap is lost or jumps the queue.
   claim @aim == old @aim and @pending[..] == (old @pending)[1..] + [@aim]

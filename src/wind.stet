@@ -15,7 +15,7 @@ const strongest_fair_gust = 3
 const shortest_fair_lull = 40
 
 pub type Wind {
-  level: Level,
+  pub readonly level: Level,
   rng: Rng,
   // The latest gust, which is none in the opening calm.
   pub readonly gust: Gust? = none,
