@@ -63,6 +63,14 @@ fn Pose.tumbled(self, seconds: F64) -> Pose {
 }
 
 pub fn draw(edit picture: Picture, camera: Camera, game: Game) {
+  // **True pose.** On the rope, the body is drawn once, and turned by exactly the lean.
+  claim if game.is_on_rope() { draw_body.calls.size == 1 }
+  claim before draw_body(_, drawn, _, _) {
+    if game.is_on_rope() {
+      identical(drawn.angle, (F64(game.crossing.walker.lean) / 1_000_000.0).to_radians())
+    }
+  }
+
   walker = game.crossing.walker
   pose = pose_on_rope(camera, walker)
   seconds = F64(game.ticks_since_end) / F64(ticks_per_second)

@@ -1,13 +1,12 @@
+import ./crossing
 import ./picture { Look }
-import ./pixels { pixels_in }
+import ./pixels { black, empty_picture, picture_on_screen, pixels_in, white }
 import ./players { walk_to_the_end }
+import ./walker { Side }
 
 // Measures the angle from the feet to the middle of the head, in degrees, by looking at pixels.
-fn drawn_lean(walker: Walker, columns: Size, rows: Size) -> F64 {
-  var picture = Picture.new(columns, rows, :painted)
+fn lean_in(picture: Picture) -> F64 {
   camera = Camera.new(picture)
-  draw_body(edit picture, pose_on_rope(camera, walker), walker, 1.15)
-
   var right = 0.0, up = 0.0
   for (x, y) in pixels_in(picture, hair) {
     right += F64(x) + 0.5 - camera.feet.x
@@ -17,11 +16,54 @@ fn drawn_lean(walker: Walker, columns: Size, rows: Size) -> F64 {
   right.atan2(up).to_degrees()
 }
 
+fn drawn_lean(walker: Walker, columns: Size, rows: Size) -> F64 {
+  var picture = Picture.new(columns, rows, :painted)
+  draw_body(edit picture, pose_on_rope(Camera.new(picture), walker), walker, 1.15)
+  lean_in(picture)
+}
+
 test "the body is drawn at the true lean" {
   degrees = each(-29, -17, -6, -1, 0, 2, 11, 29)
   walker = Walker.new(degrees * degree)
   expect (drawn_lean(walker, 80, 19) - F64(degrees)).abs() < 1.5
   expect (drawn_lean(walker, 200, 55) - F64(degrees)).abs() < 0.5
+}
+
+// Every third tick on the way from upright to a fall toward `side`.
+fn toppling(side: Side, move: crossing.Move) -> List<Game> {
+  var game = Game.new(1), moments = List<Game>()
+  game.press(:move(move))
+  game.press(:move(:slide(side)))
+  while game.is_on_rope() {
+    if game.crossing.ticks % 3 == 0 { moments.push(game) }
+    game.tick()
+  }
+
+  expect game.crossing.walker.lean.sign() == side.sign
+  moments
+}
+
+test "in a whole frame, the body is at the true lean all the way to a fall" {
+  (size, tolerance) = each(((80, 24), 1.5), ((60, 60), 2.0), ((200, 60), 0.5))
+  for game in toppling(each(Side.all), each(crossing.Move.walk, :stand)) {
+    true_lean = F64(game.crossing.walker.lean) / F64(degree)
+    expect (lean_in(picture_on_screen(game, size, :painted)) - true_lean).abs() < tolerance
+  }
+}
+
+test "in a whole frame, the silhouette is where the painted walker is, and nowhere else" {
+  size = each((60, 18), (80, 24))
+  for game in toppling(each(Side.all), :walk) {
+    painted = picture_on_screen(game, size, :painted)
+    silhouettes = picture_on_screen(game, size, :silhouettes)
+    body = pixels_in(painted, shirt) + pixels_in(painted, hair) + pixels_in(painted, trousers)
+    expect body.size > 0 and body.all(((x, y)) => silhouettes.at(x, y) == white)
+
+    var alone = empty_picture(size, :painted), shadow = empty_picture(size, :silhouettes)
+    draw(edit alone, Camera.new(alone), game)
+    draw(edit shadow, Camera.new(shadow), game)
+    expect pixels_in(shadow, white).all(((x, y)) => alone.at(x, y) != black)
+  }
 }
 
 test "the pole is drawn where it is, and not where it has been sent" {

@@ -18,6 +18,9 @@ const faint = Style { dim: true }
 const strong = Style { bold: true }
 
 pub fn draw(edit frame: Frame, game: Game) {
+  claim before draw_lean(_, _, lean) { lean == game.crossing.walker.lean }
+  claim draw_lean called
+
   walker = game.crossing.walker
   draw_progress(edit frame, 0, game)
   if game.is_on_rope() { draw_wind(edit frame, 1, game.crossing.wind.flags()) }

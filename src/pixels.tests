@@ -1,5 +1,13 @@
-// A way for the tests of several modules to look at a picture.
-import ./picture { Picture, Rgb }
+// Ways for the tests of several modules to look at a picture.
+import extra/term_ui as ui
+import extra/tui { Color }
+import ./game { Game }
+import ./gauges { rows_above, rows_below }
+import ./picture { Look, Picture, Rgb, rgb }
+import ./view
+
+pub const black = rgb(0x000000)
+pub const white = rgb(0xffffff)
 
 // Returns the x and y of each pixel that has exactly this color.
 pub fn pixels_in(picture: Picture, color: Rgb) -> List<(Int, Int)> {
@@ -11,4 +19,41 @@ pub fn pixels_in(picture: Picture, color: Rgb) -> List<(Int, Int)> {
   }
 
   found
+}
+
+// An empty picture of the size that a screen has room for.
+pub fn empty_picture(size: (Int, Int), look: Look) -> Picture {
+  Picture.new(size.0, size.1 - rows_above - rows_below, look)
+}
+
+fn rgb_of(color: Color) -> Rgb {
+  if color is :rgb(red, green, blue) { Rgb { red, green, blue } } else { black }
+}
+
+// Renders a whole frame as the program does, and reads the picture back out of its cells.
+pub fn picture_on_screen(game: Game, size: (Int, Int), look: Look) -> Picture {
+  var session = ui.Session.new(size), shown = copy game, picture = empty_picture(size, look)
+  frame =
+    session.render((edit provider) => with ui.View = edit provider { view.show(edit shown, look) })
+
+  for row, runs in frame.runs()[rows_above..size.1 - rows_below] {
+    var column = 0
+    for run in runs {
+      for glyph in run.text.chars {
+        (top, bottom) = match look {
+          :painted => (rgb_of(run.style.color), rgb_of(run.style.background))
+          :silhouettes => (
+            if glyph is '█' | '▀' { white } else { black },
+            if glyph is '█' | '▄' { white } else { black },
+          )
+        }
+
+        picture.set(column, 2 * row, top)
+        picture.set(column, 2 * row + 1, bottom)
+        column += 1
+      }
+    }
+  }
+
+  picture
 }
