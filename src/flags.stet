@@ -25,6 +25,10 @@ pub table strength_color(strength: Strength) -> Rgb {
 }
 
 pub fn draw(edit picture: Picture, camera: Camera, crossing: Crossing, seconds: F64) {
+  // **True flags.** Every flag, and the streaks, are drawn from the wind's own signal.
+  claim before draw_flag(signal: shown) { shown == crossing.wind.flags() }
+  claim before draw_streaks(signal: shown) { shown == crossing.wind.flags() }
+
   signal = crossing.wind.flags()
 
   // The last pair stands behind the far platform, so some are in view right to the end.

@@ -1,8 +1,10 @@
+import ./figure
 import ./game { Game }
-import ./pixels { pixels_in }
-import ./players { steady_move }
+import ./picture { Look }
+import ./pixels { black, empty_picture, picture_on_screen, pixels_in, pixels_where, white }
+import ./players { moments_of_play, steady_move }
 import ./steady { SteadyPlayer }
-import ./walker { Side }
+import ./walker { Side, ticks_per_second }
 
 // Returns how many pixels a near flag reaches to the left of its staff, and to the right.
 fn reach_of(signal: Signal?) -> (Int, Int) {
@@ -41,5 +43,54 @@ test "a flag in the gust's color is in view from one end of the rope to the othe
 
     if steady_move(edit player, game.crossing) is some(move) { game.press(:move(move)) }
     game.tick()
+  }
+}
+
+fn draw_as_of(game: Game, edit picture: Picture) {
+  seconds = F64(game.crossing.ticks) / F64(ticks_per_second)
+  draw(edit picture, Camera.new(picture), game.crossing, seconds)
+}
+
+fn is_near(a: Rgb, b: Rgb) -> Bool {
+  (Int(a.red) - b.red).abs() + (Int(a.green) - b.green).abs() + (Int(a.blue) - b.blue).abs() < 70
+}
+
+// Draws the flags on an empty picture, and returns where their cloth is. Its bands are bright and
+// pale in turn, and on a small screen few of its pixels are purely either.
+fn cloth_of(game: Game, size: (Int, Int), look: Look, strength: Strength) -> List<(Int, Int)> {
+  var picture = empty_picture(size, look)
+  draw_as_of(game, edit picture)
+  bright = if look is :painted { strength_color(strength) } else { white }
+  pixels_where(picture, color => is_near(color, bright) or is_near(color, bright.mix(white, 0.6)))
+}
+
+// The flags stand in pairs, one on each side of the rope, so only the wind makes them lopsided.
+test "in every gust, the flags along the rope point the way that it pushes" {
+  look = each(Look.all)
+  var seen = Set<(Side, Int)>()
+  for game in moments_of_play() {
+    signal = game.crossing.wind.flags() else continue
+    from_rope = cloth_of(game, (240, 40), look, signal.strength).map(((x, _)) => x - 120).sorted()
+    expect (from_rope[0] + from_rope[from_rope.size - 1]).sign() == signal.side.sign
+    seen.add((signal.side, signal.strength))
+  }
+
+  expect seen.size == 6
+}
+
+test "a whole frame has the flags, and only the walker hides any part of them" {
+  set_time_limit(120s)
+  size = each((60, 18), (80, 24), (60, 50))
+  look = each(Look.all)
+  for game in moments_of_play() {
+    var behind = empty_picture(size, look), walker = empty_picture(size, :painted)
+    gorge.draw(edit behind, Camera.new(behind), game.crossing)
+    draw_as_of(game, edit behind)
+    figure.draw(edit walker, Camera.new(walker), game)
+    screen = picture_on_screen(game, size, look)
+    expect pixels_in(walker, black).all(((x, y)) => screen.at(x, y) == behind.at(x, y))
+
+    signal = game.crossing.wind.flags() else continue
+    expect cloth_of(game, size, look, signal.strength).any(((x, y)) => walker.at(x, y) == black)
   }
 }

@@ -20,6 +20,8 @@ const strong = Style { bold: true }
 pub fn draw(edit frame: Frame, game: Game) {
   claim before draw_lean(_, _, lean) { lean == game.crossing.walker.lean }
   claim draw_lean called
+  claim before draw_wind(_, _, shown) { shown == game.crossing.wind.flags() }
+  claim if game.is_on_rope() { draw_wind called }
 
   walker = game.crossing.walker
   draw_progress(edit frame, 0, game)

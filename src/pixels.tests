@@ -11,10 +11,14 @@ pub const white = rgb(0xffffff)
 
 // Returns the x and y of each pixel that has exactly this color.
 pub fn pixels_in(picture: Picture, color: Rgb) -> List<(Int, Int)> {
+  pixels_where(picture, other => other == color)
+}
+
+pub fn pixels_where(picture: Picture, is_wanted: fn(Rgb) -> Bool) -> List<(Int, Int)> {
   var found = List<(Int, Int)>()
   for y in 0..picture.height {
     for x in 0..picture.width {
-      if picture.at(x, y) == color { found.push((x, y)) }
+      if is_wanted(picture.at(x, y)) { found.push((x, y)) }
     }
   }
 

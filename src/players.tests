@@ -20,3 +20,21 @@ pub fn walk_to_the_end(edit game: Game, is_steady: Bool) {
     game.tick()
   }
 }
+
+// The game at every 23rd tick of a steady walk over the first five ropes.
+pub fn moments_of_play() -> List<Game> {
+  var game = Game.new(1), moments = List<Game>()
+  for _ in 0..5 {
+    var player = SteadyPlayer.new()
+    game.press(:move(:walk))
+    while game.is_on_rope() {
+      if game.crossing.ticks % 23 == 0 { moments.push(game) }
+      if steady_move(edit player, game.crossing) is some(move) { game.press(:move(move)) }
+      game.tick()
+    }
+
+    game.press(:go_on)
+  }
+
+  moments
+}

@@ -62,6 +62,12 @@ fn play(edit game: Game, look: Look, has_room: Bool) {
 }
 
 fn draw(edit frame: Frame, game: Game, look: Look) {
+  // No frame leaves out the flags, the walker or the gauges, or draws them from another game.
+  claim flags.draw called and figure.draw called and gauges.draw called
+  claim before flags.draw(crossing: shown) { identical(shown, game.crossing) }
+  claim before figure.draw(game: shown) { identical(shown, game) }
+  claim before gauges.draw(game: shown) { identical(shown, game) }
+
   var scene = Picture.new(frame.columns, frame.rows - gauges.rows_above - gauges.rows_below, look)
   camera = Camera.new(scene)
   gorge.draw(edit scene, camera, game.crossing)

@@ -1,7 +1,7 @@
 // A Session runs the view with no terminal.
 import extra/tui { Frame }
 import ./gust { Phase, Signal, Strength }
-import ./players { walk_to_the_end }
+import ./players { moments_of_play, walk_to_the_end }
 import ./steady { Sight, SteadyPlayer }
 import ./walker { Side, degree }
 
@@ -117,6 +117,17 @@ fn read_flags(row: Str) -> Signal? {
 
   side: Side = if arrows.starts_with("<") { :left } else { :right }
   Signal { side, strength: Strength(arrows.size), phase }
+}
+
+test "in a whole frame, the wind row has the gust's direction and strength" {
+  var sitting = Sitting.new(size: each((60, 18), (80, 24)))
+  sitting.look = :silhouettes
+  for moment in moments_of_play() {
+    sitting.game = moment
+    screen = sitting.render().text()
+    (shown, truth) = (read_flags(screen.lines()[1]), moment.crossing.wind.flags())
+    expect shown?.side == truth?.side and shown?.strength == truth?.strength
+  }
 }
 
 test "a steady player gets across on what the screen shows, and every frame has the true lean" {
