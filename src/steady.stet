@@ -95,6 +95,11 @@ pub fn Understudy.could_ride_out(self, gust: Gust) -> Bool {
     Understudy.tick.calls.size == 50 + gust.blow_ticks + gust.lull_ticks
   }
 
+  // It goes on only while the walker is within 20 degrees.
+  claim before Understudy.tick(so_far, _, _) {
+    Understudy.tick.calls.size == 0 or so_far.walker.lean.abs() <= 20 * degree
+  }
+
   var trial = copy self
   for age in 0..gust.ticks() {
     trial.tick(gust.push(age), gust.signal(age))
@@ -109,7 +114,15 @@ pub fn Understudy.could_ride_out(self, gust: Gust) -> Bool {
 // A player may meet a gust leaning either way, and standing or at any step of the gait. So each of
 // those is rehearsed, and with worn-out arms.
 pub fn is_survivable(gust: Gust) -> Bool {
-  claim before Understudy.could_ride_out(_, rehearsed) { rehearsed == gust }
+  claim before Understudy.could_ride_out(start, rehearsed) {
+    done = Understudy.could_ride_out.calls.size
+    rehearsed == gust
+      and start.walker.fatigue == max_fatigue
+      and start.walker.lean == (done / 7 - 1) * 3 * degree
+      and start.walker.is_walking == (done % 7 > 0)
+      and start.walker.walked == max(done % 7 - 1, 0) * step_ticks
+  }
+
   claim if result {
     Understudy.could_ride_out.calls.size == 21 and not Understudy.could_ride_out returned false
   }
