@@ -89,3 +89,23 @@ test "a walker who falls is gone in three seconds" {
   draw(edit picture, Camera.new(picture), game)
   expect picture == empty
 }
+
+test "the pole is drawn on the side that it was slid to" {
+  side = each(Side.all)
+  var game = Game.new(1)
+  for _ in 0..3 { game.press(:move(:slide(side))) }
+  for _ in 0..15 { game.tick() }
+  from_rope = pixels_in(picture_on_screen(game, (200, 60), :painted), bamboo)
+    .map(((x, _)) => x - 100)
+    .sorted()
+  expect (from_rope[0] + from_rope[from_rope.size - 1]) * side.sign > 10
+}
+
+test "a walker who falls keeps turning the same way" {
+  side = each(Side.all)
+  var game = Game.new(1)
+  game.press(:move(:slide(side)))
+  while game.is_on_rope() { game.tick() }
+  for _ in 0..5 { game.tick() }
+  expect lean_in(picture_on_screen(game, (200, 60), :painted)) * F64(side.sign) > 45.0
+}

@@ -94,3 +94,28 @@ test "a whole frame has the flags, and only the walker hides any part of them" {
     expect cloth_of(game, size, look, signal.strength).any(((x, y)) => walker.at(x, y) == black)
   }
 }
+
+fn lowest_cloth(phase: gust.Phase) -> Int? {
+  var picture = Picture.new(200, 55, :painted)
+  signal = Signal { side: :right, strength: 3, phase }
+  draw_flag(edit picture, Camera.new(picture), 0.0, 2.5, signal, 0.0)
+  pixels_in(picture, strength_color(3)).map(((_, y)) => y).max()
+}
+
+test "a flag sags when its gust is about to die away" {
+  expect lowest_cloth(:easing) is some(sagging)
+    and lowest_cloth(each(gust.Phase.coming(50), :blowing)) is some(flying)
+    and sagging > flying + 5
+}
+
+test "the streaks come from upwind, and don't pass the walker before the gust does" {
+  side = each(Side.all)
+  var picture = Picture.new(80, 19, :painted)
+  for ticks_left in 1..=50 {
+    signal = Signal { side, strength: 3, phase: :coming(ticks_left) }
+    draw_streaks(edit picture, signal, F64(50 - ticks_left) / 25.0)
+  }
+
+  streaks = pixels_where(picture, color => color != black)
+  expect streaks.size > 0 and streaks.all(((x, _)) => (x - 40) * side.sign <= 1)
+}

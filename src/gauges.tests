@@ -33,3 +33,25 @@ test "the pole gauge shows a tap at once, and the pole behind it" {
   expect row_drawn_by((edit frame) => draw_pole(edit frame, 0, walker.pole))
     == "POLE  · · · · · · · | · ◆ · · · · ·"
 }
+
+test "at any width, the needle is as far toward its cross as the lean is toward a fall" {
+  columns = each(60, 61, 70, 80, 200)
+  for degrees in -28..=28 {
+    var frame = Frame.new((columns, 1))
+    draw_lean(edit frame, 0, Lean(degrees * degree))
+    cells = frame.text().char_list()
+    (some(left), some(needle)) = (cells.find('╳'), cells.find('█')) else panic("a mark is missing")
+    reach = columns / 2 - left
+    expect cells[columns / 2 + reach] == '╳'
+    expect ((needle - columns / 2) * 30 - degrees * reach).abs() <= 15
+  }
+}
+
+test "the pole and arms gauges follow the walker who's on the rope" {
+  var game = Game.new(1), frame = Frame.new((80, 24))
+  game.press(:move(:stand))
+  for _ in 0..55 { game.tick() }
+  game.press(:move(:slide(:left)))
+  draw(edit frame, game)
+  expect frame.text().lines()[22].trim() == "POLE  · · · · · · ◇ ■ · · · · · · ·  ARMS ■■■■□"
+}
