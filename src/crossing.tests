@@ -91,3 +91,15 @@ test "standing around earns nothing, however upright it is" {
   points = play_steadily(1, 7, :dawdles).points()
   expect points.pace == 0 and points.poise <= 200
 }
+
+test "poise is 10 points for each meter that's walked within 5 degrees" {
+  var crossing = Crossing.new(9, 1), player = SteadyPlayer.new(), poised = 0
+  crossing.make_move(:walk)
+  while crossing.outcome() is none {
+    if steady_move(edit player, crossing) is some(move) { crossing.make_move(move) }
+    if crossing.walker.lean.abs() < 5 * degree { poised += 1 }
+    crossing.tick()
+  }
+
+  expect crossing.points().poise == 10 * poised / 30 and poised < crossing.ticks - 3
+}

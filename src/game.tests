@@ -65,3 +65,24 @@ test "a seed decides the wind, and a retry brings a new one" {
   game.press(:go_on)
   expect first_gust(game) != first
 }
+
+test "any key that plays ends a pause" (move: Move) {
+  var game = Game.new(1)
+  game.press(:move(:walk))
+  game.tick()
+  game.press(:pause)
+  game.press(:move(move))
+  game.tick()
+  expect game.crossing.ticks == 2
+}
+
+test "the score adds up over crossings, and each ending starts its own clock" {
+  var game = Game.new(1), earned = 0
+  for _ in 0..3 {
+    walk_to_the_end(edit game, is_steady: true)
+    earned += game.crossing.points().total()
+    expect game.score == earned and game.ticks_since_end == 0
+    game.tick()
+    game.press(:go_on)
+  }
+}
