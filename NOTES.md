@@ -8,10 +8,14 @@
   0.28 s late, and taps at most five times a second. A gust counts as survivable if that player
   never passes 20° in it and settles again afterward: both standing and walking, from a 3° lean
   either way with worn-out arms, and also coming straight from the gusts before it.
-- Is a gust fair if it can fell a steady walker who stops and starts? Here it isn't, so no gust is
-  stronger than 3, and no lull is shorter than 1.6 s. With gusts of 4, a steady walker who stopped
-  at random fell in one of 550 tries at the ninth rope. The price is a gentler wind from the sixth
-  on, and the flags for 4 and 5 never fly. Both limits are at the top of src/wind.stet.
+- Is a gust fair if it can fell a steady walker who stops and starts? Here it isn't if that happens
+  by chance, so no gust is stronger than 3, and no lull is shorter than 1.6 s. With gusts of 4, one
+  who stopped at random fell in one of 550 tries at the ninth rope. Now it fell in none of 400,000
+  at the sixth to the ninth. The price is about a fifth less wind on those ropes, and the flags for 4
+  and 5 never fly. Both limits are at the top of src/wind.stet.
+- Is a walker who keeps setting off at the worst moments in a gust of 3 still "steady"? Here it
+  isn't, since it would have survived by standing still or by walking on. To rule out its fall too,
+  gusts would have to stop at 2, and the wind would have little room to build.
 
 ## Rules that must always hold
 1. I never get a gust that a steady walker couldn't survive with this slow pole.

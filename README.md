@@ -28,25 +28,44 @@ A finished crossing scores 10 a meter, 10 more for each meter walked within 5° 
 for each second under a par of two seconds a meter.
 
 ## What's proved
-- No key moves the walker, the pole, the wind or the clock while you're on the rope. Only the timer
-  does, by at most one tick for each of its beats, and never while the screen is too small.
-- Whenever a gust pushes, its flag signal has given that direction, and at least that strength, for
-  the last two seconds. The gust does reach the strength that was signaled.
-- You've fallen exactly when your lean is 30° or more, and the lean changes by at most 6° in a tick.
-- The number for the lean gauge is within 0.1° of the true lean, and its needle's cell is the nearest.
-- After a fall, the retry command starts the same rope again. A later rope is always longer.
+- **Keys take no time.** No key moves the walker, the pole, the wind or the clock while you're on the
+  rope. Only the timer does, by at most one tick for each of its 40 ms beats, and never while the
+  screen is too small.
+- **Fair warning.** Whenever the wind pushes you, the flag signal has given that direction, and at
+  least that strength, for the last two seconds. A gust does reach the strength that was signaled,
+  and no warning, blow or lull is cut short by the next gust.
+- **Nothing unseen.** All that tips you is your lean, the pole, that push and the wobble of a step.
+  You've fallen exactly when your lean is 30° or more, and the lean changes by at most 6° in a tick.
+- **A late pole.** Whatever the pole is doing, a tap changes neither it nor your lean for five ticks,
+  which is 0.2 s. If you stand in calm air with the pole centered, and aren't already swinging back,
+  a lean of 0.001° or more grows.
+- **The true lean.** Each picture's body is given your lean as its angle while you're on the rope,
+  and its flags and wind row are given the wind's own signal. The number for the lean gauge is within
+  0.1° of the true lean, and its needle's cell is the nearest. These proofs stop at the values that
+  the drawing is given. The pixels and the text are only tested.
+- **Retrying.** After a fall, the retry command starts the same rope again, and after a finish, a
+  longer one. Either way you start upright and in calm air.
 
 ## What's checked as it runs
 Each gust is rehearsed before it's used, with the game's own physics, by a steady walker who reacts
-0.28 s late and taps five times a second at most. It's proved that no gust skips its rehearsals. The
-rehearsals themselves are only tested. They cover a steady walker who never stops, one who never
-starts and 21 other ways to meet the gust, but not every lean that you could be in.
+0.28 s late and taps five times a second at most. The rehearsals cover one who never stops, one who
+never starts and 21 other ways to meet the gust, but not every lean that you could be in.
+
+It's proved that no gust skips them, that each runs to the end of the lull and allows no lean over
+20°, and that you feel the push that was rehearsed. It's also proved that no gust is stronger than 3,
+and no lull shorter than 1.6 s. The steady walker's own play, and that it has to end settled, are
+only tested.
 
 ## What's only tested
-- That the steady walker finishes whole crossings, with or without stops, and can do so by reading
-  only the screen.
-- Everything that's drawn: the body's angle, the flags and the gauges.
-- The feel: the pole's delay, the toppling, the wobble, tired arms, windier ropes and the score.
+- That the steady walker finishes whole crossings, with no stops, with regular stops or with random
+  ones, and can do so by reading only the screen.
+- That no stops and starts fell it, as long as it doesn't set off during a gust of 3. A search looks
+  for the worst timing, and finds no fall. **It does find one for a walker who keeps setting off at
+  the worst moments in gusts of 3.** By chance that's very rare (see NOTES.md).
+- Everything that's drawn. The body's angle and the flags are checked in whole frames, with color and
+  without, and so are the gauges.
+- The feel: how fast you topple, the wobble, tired arms, windier ropes and the score, and that the
+  wind never stalls.
 - Which key does what, and that the timer keeps to the real clock while a key is held.
 
 ## The code

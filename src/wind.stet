@@ -51,6 +51,9 @@ pub fn Wind.new(level: Level, seed: u64) -> Wind {
 }
 
 pub fn Wind.push(self) -> Force {
+  // A gust is played at the strength that was rehearsed, neither more nor less.
+  claim if @gust is some(latest) { result == latest.push(@age) } else { result == 0 }
+
   if @gust is some(latest) { latest.push(@age) } else { 0 }
 }
 
