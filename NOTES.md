@@ -11,7 +11,7 @@
 - Is a gust fair if it can fell a steady walker who stops and starts? Here it isn't if that happens
   by chance, so no gust is stronger than 3, and no lull is shorter than 1.6 s. With gusts of 4, one
   who stopped at random fell in one of 550 tries at the ninth rope. Now it fell in none of 400,000
-  at the sixth to the ninth. The price is about a fifth less wind on those ropes, and the flags for 4
+  at the sixth to the ninth. The price is about a sixth less wind on those ropes, and the flags for 4
   and 5 never fly. Both limits are at the top of src/wind.stet.
 - Is a walker who keeps setting off at the worst moments in a gust of 3 still "steady"? Here it
   isn't, since it would have survived by standing still or by walking on. To rule out its fall too,

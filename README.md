@@ -51,10 +51,10 @@ Each gust is rehearsed before it's used, with the game's own physics, by a stead
 0.28 s late and taps five times a second at most. The rehearsals cover one who never stops, one who
 never starts and 21 other ways to meet the gust, but not every lean that you could be in.
 
-It's proved that no gust skips them, that each runs to the end of the lull and allows no lean over
-20°, and that you feel the push that was rehearsed. It's also proved that no gust is stronger than 3,
-and no lull shorter than 1.6 s. The steady walker's own play, and that it has to end settled, are
-only tested.
+It's proved that no gust skips them, that one passes only by lasting to the end of the lull, that it
+goes on only while the lean is within 20°, and that you feel the push that was rehearsed. It's also
+proved that no gust is stronger than 3, and no lull shorter than 1.6 s. The steady walker's own play,
+and that it has to end settled, are only tested.
 
 ## What's only tested
 - That the steady walker finishes whole crossings, with no stops, with regular stops or with random
@@ -63,7 +63,7 @@ only tested.
   for the worst timing, and finds no fall. **It does find one for a walker who keeps setting off at
   the worst moments in gusts of 3.** By chance that's very rare (see NOTES.md).
 - Everything that's drawn. The body's angle and the flags are checked in whole frames, with color and
-  without, and so are the gauges.
+  without. So are the lean gauge and the wind row, without color.
 - The feel: how fast you topple, the wobble, tired arms, windier ropes and the score, and that the
   wind never stalls.
 - Which key does what, and that the timer keeps to the real clock while a key is held.
