@@ -1,6 +1,7 @@
 // These tests run the real main on a fake terminal. Time is simulated, so waiting takes no time.
 import sockets { FakeSignals }
 import system { FakeEnv, FakeLog, FakeStdin, FakeStdout }
+import tasks
 import unix { FakeTerminal }
 
 with Env = FakeEnv.new(),
@@ -48,4 +49,31 @@ test "it paints the scenery only where there are colors enough" {
 test "a seed that isn't a number is refused" {
   Env.arguments = ["--seed", "gale"]
   expect main() == 2
+}
+
+// A terminal that takes no output for a while.
+type FreezingTerminal { from: MonotonicTime, until: MonotonicTime }
+
+FreezingTerminal is Stdout {
+  forward write, flush
+
+  fn write_unbuffered(self, data: [u8], more_ms: Int) -> Stdout.write_unbuffered {
+    now = Clock.monotonic()
+    if @from <= now < @until { _ = tasks.sleep(@until - now) }
+    Stdout.write_unbuffered(data, more_ms)
+  }
+}
+
+fn play_through_freeze(start: Duration, length: Duration) {
+  from = Clock.monotonic() + start
+  with Stdout = FreezingTerminal { from, until: from + length } { expect main() == 0 }
+}
+
+test "the walker doesn't fall while the terminal is frozen" {
+  run_as_written()
+  Env.arguments = ["--seed", "7"]
+  Stdin.after(100ms, "w")
+  Stdin.after(8700ms, "q")
+  play_through_freeze(600ms, 8s)
+  expect Stdout.out.contains("LEAN") and not Stdout.out.contains("YOU FELL")
 }
