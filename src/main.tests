@@ -3,6 +3,8 @@ import sockets { FakeSignals }
 import system { FakeEnv, FakeLog, FakeStdin, FakeStdout }
 import tasks
 import unix { FakeTerminal }
+import extra/tui
+import ./walker { degree }
 
 with Env = FakeEnv.new(),
   Log = FakeLog.new(),
@@ -76,4 +78,58 @@ test "the walker doesn't fall while the terminal is frozen" {
   Stdin.after(8700ms, "q")
   play_through_freeze(600ms, 8s)
   expect Stdout.out.contains("LEAN") and not Stdout.out.contains("YOU FELL")
+}
+
+const end_of_frame = "\x1b[?2026l"
+
+// Plays the program's output on a terminal emulator, and returns this row of each frame.
+fn rows_shown(row: Size) -> List<Text> {
+  var pane = tui.Pane.new(80, 24, 0), rows = List<Text>()
+  for frame in Stdout.out.utf8_lossy().split_text(end_of_frame) {
+    _ = pane.push("{frame}{end_of_frame}".bytes)
+    screen = pane.frame(0).text()
+    if screen.contains("LEAN") { rows.push(screen.lines()[row]) }
+  }
+
+  rows
+}
+
+// What the lean gauge should read at each tick of a walk with no taps, from the start to the fall.
+fn true_readings(seed: u64) -> List<Text> {
+  var game = Game.new(seed), readings: List<Text> = ["0.0°"]
+  game.press(:move(:walk))
+  while game.is_on_rope() {
+    game.tick()
+    tenths = game.crossing.walker.lean.abs() * 10 / degree
+    readings.push("{tenths / 10}.{tenths % 10}°")
+  }
+
+  readings
+}
+
+test "however the terminal freezes, it's sent every lean on the way to a fall" (
+  seed: u64,
+  start: u8,
+  length: u8,
+  is_key_held: Bool,
+) {
+  set_time_limit(120s)
+  run_as_written()
+  Env.arguments = ["--seed", "{seed}"]
+  Env.vars["NO_COLOR"] = "1"
+  var expected = true_readings(seed)
+  frozen_ms = 10 * Int(length)
+  quit_ms = 40 * expected.size + frozen_ms + 500
+  Stdin.after(100ms, "w")
+  if is_key_held {
+    for ms in 200..quit_ms by 90 { Stdin.after(Duration.from_ms(ms), "w") }
+  }
+
+  Stdin.after(Duration.from_ms(quit_ms), "q")
+  play_through_freeze(15ms * Int(start), Duration.from_ms(frozen_ms))
+
+  var shown = rows_shown(21).map(row => "{row.words().last() else panic("the gauge is missing")}")
+  shown.dedup()
+  expected.dedup()
+  expect shown == expected
 }
