@@ -16,6 +16,10 @@
 - Is a walker who keeps setting off at the worst moments in a gust of 3 still "steady"? Here it
   isn't, since it would have survived by standing still or by walking on. To rule out its fall too,
   gusts would have to stop at 2, and the wind would have little room to build.
+- Has the player seen a frame once it has been written? Here they have, so a frozen terminal stops
+  the game only when the buffers on the way to it are full. Locally that's a frame or two with
+  scenery, and a second or more with silhouettes. A network's buffers may hold a whole fall. The
+  alternative is to have the terminal confirm each frame, which would slow the game on a distant link.
 
 ## Rules that must always hold
 1. I never get a gust that a steady walker couldn't survive with this slow pole.
@@ -34,6 +38,7 @@
   where every gust has a strength of 3.
 - A lean of 30° on the very last step is a fall.
 - Any key that plays also ends a pause. A screen that's too small pauses the game.
-- If the terminal can't keep up, or after Ctrl-Z, the game loses that time and doesn't catch up.
+- If the terminal can't keep up, or after Ctrl-Z, the game loses that time and doesn't catch up. It
+  goes on without a pause, and keys that were tapped at a frozen screen count.
 - Worn-out arms never cause a fall by themselves. Ten seconds of walking rests them fully.
 - Nothing is saved, so the score lasts until you quit.

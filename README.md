@@ -30,7 +30,7 @@ for each second under a par of two seconds a meter.
 ## What's proved
 - **Keys take no time.** No key moves the walker, the pole, the wind or the clock while you're on the
   rope. Only the timer does, by at most one tick for each of its 40 ms beats, and never while the
-  screen is too small.
+  screen is too small or the terminal is known to be backed up.
 - **Fair warning.** Whenever the wind pushes you, the flag signal has given that direction, and at
   least that strength, for the last two seconds. A gust does reach the strength that was signaled,
   and no warning, blow or lull is cut short by the next gust.
@@ -66,6 +66,8 @@ and that it has to end settled, are only tested.
   without. So are the lean gauge and the wind row, without color.
 - The feel: how fast you topple, the wobble, tired arms, windier ropes and the score, and that the
   wind never stalls.
+- That the game notices a terminal that has stopped taking output, and so sends it every lean. **It
+  can't notice frames that wait in a buffer on the way**, as over SSH (see NOTES.md).
 - Which key does what, and that the timer keeps to the real clock while a key is held.
 
 ## The code

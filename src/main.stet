@@ -8,6 +8,7 @@ import terminal
 import extra/term_ui as ui
 import ./crossing
 import ./game { Game }
+import ./output { Backlog, Output, WatchedScreen }
 import ./picture { Look }
 import ./view
 
@@ -35,9 +36,11 @@ fn run_on_screen(edit game: Game) -> ui.Ending {
 
   options = ui.Options { uses_mouse: false }
   (ending, received) = terminal.full_screen(time_to_stop, screen => with ScreenIo = screen.io() {
-    ui.run(edit game, options, (edit draft, edit provider) => with ui.View = edit provider {
-      view.show(edit draft, look)
-    })
+    with Output = Backlog.new(), ScreenIo = WatchedScreen {} {
+      ui.run(edit game, options, (edit draft, edit provider) => with ui.View = edit provider {
+        view.show(edit draft, look, is_backed_up: Output.is_backed_up())
+      })
+    }
   })
 
   // If a signal stopped the program, it exits by that signal once main has returned.

@@ -31,17 +31,19 @@ const bindings: List<(Key, Command)> = [
 ]
 
 // This runs again after every key or timer, so it changes the game only inside a handler.
-pub fn show(edit game: Game, look: Look) {
-  ui.with_size(
-    (columns, rows) => play(edit game, look, columns >= min_columns and rows >= min_rows)
-  )
+// `is_backed_up` says that the terminal has yet to take the last frame.
+pub fn show(edit game: Game, look: Look, is_backed_up: Bool) {
+  ui.with_size((columns, rows) => {
+    has_room = columns >= min_columns and rows >= min_rows
+    play(edit game, look, has_room, is_backed_up)
+  })
 }
 
-fn play(edit game: Game, look: Look, has_room: Bool) {
+fn play(edit game: Game, look: Look, has_room: Bool, is_backed_up: Bool) {
   // **Only the timer moves time.** Each of its beats is worth one tick at most.
   claim before Game.tick(_) { last ui.every("tick", 40ms) returned true }
   claim Game.tick.calls.size <= 1
-  claim if not has_room { Game.tick never called }
+  claim if not has_room or is_backed_up { Game.tick never called }
 
   for (key, command) in bindings {
     if is_pressed_in_either_case(key) { game.press(command) }
@@ -51,7 +53,7 @@ fn play(edit game: Game, look: Look, has_room: Bool) {
 
   // Beats that were missed aren't made up, since the player couldn't have seen those ticks.
   if ui.every("tick", tick_time) {
-    if has_room { game.tick() } else { game.pause() }
+    if not has_room { game.pause() } else if not is_backed_up { game.tick() }
   }
 
   if has_room {

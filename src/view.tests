@@ -19,7 +19,9 @@ fn Sitting.new(seed: u64 = 1, size: (Int, Int) = (80, 24)) -> Sitting {
 }
 
 fn Sitting.render(edit self) -> Frame {
-  @session.render((edit provider) => with ui.View = edit provider { show(edit @game, @look) })
+  @session.render((edit provider) => with ui.View = edit provider {
+    show(edit @game, @look, is_backed_up: false)
+  })
 }
 
 // Types the keys, lets that much time go by, and returns the screen.
