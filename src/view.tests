@@ -90,6 +90,15 @@ test "the game doesn't run while the screen is too small to show it" {
   expect sitting.play("").text().contains("PAUSED") and sitting.game.crossing.ticks == 1
 }
 
+test "taps don't slide the pole while the screen is too small to show it" {
+  var sitting = Sitting.new()
+  _ = sitting.play(down)
+  sitting.session.resize((50, 20))
+  _ = sitting.play("")
+  _ = sitting.play(left.repeat(7))
+  expect sitting.game.crossing.walker.pole.aim == 0
+}
+
 test "any keys can be played on a screen of any size" (columns: u8, rows: u8, choices: List<u8>) {
   var sitting = Sitting.new(size: (Int(columns % 100), Int(rows % 40)))
   sitting.look = each(Look.all)
