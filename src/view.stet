@@ -45,6 +45,9 @@ fn play(edit game: Game, look: Look, has_room: Bool, is_backed_up: Bool) {
   claim Game.tick.calls.size <= 1
   claim if not has_room or is_backed_up { Game.tick never called }
 
+  // **Nothing happens out of sight.** While the screen is too small, the crossing stays as it was.
+  claim if not has_room { identical(game.crossing, old game.crossing) }
+
   for (key, command) in bindings {
     if is_pressed_in_either_case(key) { game.press(command) }
   }
