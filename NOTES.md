@@ -37,7 +37,8 @@
 - The first rope is 20 m and each adds 5 m, without end. The wind stops getting worse at the eighth,
   where every gust has a strength of 3.
 - A lean of 30° on the very last step is a fall.
-- Any key that plays also ends a pause. A screen that's too small pauses the game.
+- Any key that plays also ends a pause. A screen that's too small pauses the game, and no key plays
+  until there's room again.
 - If the terminal can't keep up, or after Ctrl-Z, the game loses that time and doesn't catch up. It
   goes on without a pause, and keys that were tapped at a frozen screen count.
 - Worn-out arms never cause a fall by themselves. Ten seconds of walking rests them fully.

@@ -30,7 +30,7 @@ for each second under a par of two seconds a meter.
 ## What's proved
 - **Keys take no time.** No key moves the walker, the pole, the wind or the clock while you're on the
   rope. Only the timer does, by at most one tick for each of its 40 ms beats, and never while the
-  screen is too small or the terminal is known to be backed up.
+  terminal is known to be backed up. While the screen is too small, nothing in the crossing changes.
 - **Fair warning.** Whenever the wind pushes you, the flag signal has given that direction, and at
   least that strength, for the last two seconds. A gust does reach the strength that was signaled,
   and no warning, blow or lull is cut short by the next gust.

@@ -48,8 +48,10 @@ fn play(edit game: Game, look: Look, has_room: Bool, is_backed_up: Bool) {
   // **Nothing happens out of sight.** While the screen is too small, the crossing stays as it was.
   claim if not has_room { identical(game.crossing, old game.crossing) }
 
-  for (key, command) in bindings {
-    if is_pressed_in_either_case(key) { game.press(command) }
+  if has_room {
+    for (key, command) in bindings {
+      if is_pressed_in_either_case(key) { game.press(command) }
+    }
   }
 
   if is_pressed_in_either_case(:char('q')) { ui.quit() }
