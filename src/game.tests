@@ -86,3 +86,15 @@ test "the score adds up over crossings, and each ending starts its own clock" {
     game.press(:go_on)
   }
 }
+
+test "a fall on the first rope doesn't change a seed's wind on the second" {
+  var clean = Game.new(7), fallen = Game.new(7)
+  walk_to_the_end(edit fallen, is_steady: false)
+  fallen.press(:go_on)
+
+  walk_to_the_end(edit clean, is_steady: true)
+  clean.press(:go_on)
+  walk_to_the_end(edit fallen, is_steady: true)
+  fallen.press(:go_on)
+  expect first_gust(fallen) == first_gust(clean)
+}
