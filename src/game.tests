@@ -98,3 +98,28 @@ test "a fall on the first rope doesn't change a seed's wind on the second" {
   fallen.press(:go_on)
   expect first_gust(fallen) == first_gust(clean)
 }
+
+type FewFalls = Int where 0 <= it <= 3
+
+// Falls this many times on each rope before crossing it. Returns each try's first gust, by its rope
+// and the falls on that rope so far.
+fn gusts_met(seed: u64, falls: [FewFalls; 3]) -> Map<(Int, Int), Gust?> {
+  var game = Game.new(seed), gusts = Map<(Int, Int), Gust?>()
+  for rope, count in falls {
+    for so_far in 0..=count {
+      gusts[(rope, so_far)] = first_gust(game)
+      walk_to_the_end(edit game, is_steady: so_far == count)
+      game.press(:go_on)
+    }
+  }
+
+  gusts
+}
+
+test "a wind depends only on the seed, the rope and which try it is" (
+  seed: u64,
+  falls: [FewFalls; 3],
+) {
+  others = gusts_met(seed, [3, 3, 3])
+  for attempt, met in gusts_met(seed, falls) { expect others.get(attempt) == some(met) }
+}
