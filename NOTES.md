@@ -33,7 +33,8 @@
 ## Other rules that a player would notice
 - The game waits at the title for a key. A retry or the next rope starts at once, with three seconds
   of calm.
-- A retry starts the same rope from its beginning, in a new wind, and costs no points.
+- A retry starts the same rope from its beginning, in a new wind, and costs no points. With `--seed`,
+  a wind depends only on the seed, the rope and which try at it this is.
 - The first rope is 20 m and each adds 5 m, without end. The wind stops getting worse at the eighth,
   where every gust has a strength of 3.
 - A lean of 30° on the very last step is a fall.

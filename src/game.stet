@@ -7,7 +7,10 @@ import ./walker { degree }
 pub type Command = move(Move) | pause | go_on
 
 pub type Game {
-  rng: Rng,
+  // This is drawn from once for each rope, so that falls don't change the winds of later ones.
+  rope_seeds: Rng,
+  // The seed of this try's wind, from which a retry's is made.
+  wind_seed: u64,
   pub readonly crossing: Crossing,
   // The game starts paused, so that it waits for the player.
   pub readonly is_paused: Bool = true,
@@ -19,9 +22,9 @@ pub type Game {
 }
 
 pub fn Game.new(seed: u64) -> Game {
-  var rng = random.new(seed)
-  crossing = Crossing.new(1, rng.next())
-  Game { rng, crossing }
+  var rope_seeds = random.new(seed)
+  wind_seed = rope_seeds.next()
+  Game { rope_seeds, wind_seed, crossing: Crossing.new(1, wind_seed) }
 }
 
 pub fn Game.is_on_rope(self) -> Bool { @crossing.outcome() is none }
@@ -59,11 +62,17 @@ pub fn Game.press(edit self, command: Command) {
     }
     some(outcome) => if command is :go_on {
       level = if outcome is :across { @crossing.level + 1 } else { @crossing.level }
-      @crossing = Crossing.new(level, @rng.next())
+      @wind_seed = if outcome is :across { @rope_seeds.next() } else { retry_seed(@wind_seed) }
+      @crossing = Crossing.new(level, @wind_seed)
       @is_paused = false
       @ticks_since_end = 0
     }
   }
+}
+
+fn retry_seed(last_seed: u64) -> u64 {
+  var rng = random.new(last_seed)
+  rng.next()
 }
 
 pub fn Game.tick(edit self) {
