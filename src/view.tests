@@ -80,6 +80,17 @@ test "the far platform shows the points, and leads to the next rope" {
   expect sitting.play(" ").text().contains("CROSSING 2  0/25 m")
 }
 
+test "the eighth platform doesn't promise more wind, since there's no more to come" {
+  var sitting = Sitting.new()
+  for _ in 0..8 {
+    sitting.game.press(:go_on)
+    walk_to_the_end(edit sitting.game, is_steady: true)
+  }
+
+  screen = sitting.play("").text()
+  expect screen.contains("CROSSING 8") and screen.contains("Press Space for a longer rope")
+}
+
 test "the game doesn't run while the screen is too small to show it" {
   var sitting = Sitting.new()
   _ = sitting.play(up)
