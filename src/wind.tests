@@ -1,5 +1,8 @@
+import extra/tui { Frame }
+import ./banner
 import ./crossing { Crossing }
-import ./players { steady_move }
+import ./game { Game }
+import ./players { steady_move, walk_to_the_end }
 import ./steady { SteadyPlayer }
 import ./walker { notch }
 
@@ -19,6 +22,18 @@ test "later crossings are windier" {
   pushes = [average_push(1), average_push(3), average_push(5), average_push(7), average_push(9)]
   expect pushes[0] > 0
   for i in 1..pushes.size { expect pushes[i] > pushes[i - 1] }
+}
+
+test "the player is promised a windier rope just when the next one has more wind" {
+  var game = Game.new(1)
+  for _ in 0..10 {
+    walk_to_the_end(edit game, is_steady: true)
+    var frame = Frame.new((80, 4))
+    banner.draw(edit frame, 0, game)
+    crossed = average_push(game.crossing.level)
+    game.press(:go_on)
+    expect frame.text().contains("windier") == (average_push(game.crossing.level) > crossed)
+  }
 }
 
 test "at every level, enough gusts pass their rehearsal that the wind never stalls" {
