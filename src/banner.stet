@@ -3,6 +3,7 @@ import extra/tui { Frame, Style, display_width }
 import ./game { Game }
 import ./gauges { put_centered }
 import ./walker { ticks_per_meter }
+import ./wind { windiest_level }
 
 // The first line is a heading. There are none while the walker is under way.
 fn lines_for(game: Game) -> List<Text> {
@@ -14,10 +15,11 @@ fn lines_for(game: Game) -> List<Text> {
     ]
     some(:across) => {
       points = crossing.points()
+      harder = if crossing.level < windiest_level { "longer, windier" } else { "longer" }
       [
         "ACROSS! +{points.total()}",
         "distance {points.distance}   poise {points.poise}   pace {points.pace}",
-        "Press Space for a longer, windier rope",
+        "Press Space for a {harder} rope",
       ]
     }
     none if not game.is_paused => []
