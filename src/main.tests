@@ -133,3 +133,18 @@ test "however the terminal freezes, it's sent every lean on the way to a fall" (
   expected.dedup()
   expect shown == expected
 }
+
+test "--seed chooses the wind that's played" {
+  run_as_written()
+  seed = each(1..=8)
+  Env.arguments = ["--seed", "{seed}"]
+  Env.vars["NO_COLOR"] = "1"
+  Stdin.after(100ms, "s")
+  Stdin.after(4s, "q")
+  expect main() == 0
+
+  var wind = Game.new(u64(seed)).crossing.wind
+  while wind.gust is none { wind.tick() }
+  expect rows_shown(1).last() is some(row)
+    and row.contains(if wind.gust?.side == :left { "< GUST" } else { "> GUST" })
+}
