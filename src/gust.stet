@@ -65,7 +65,8 @@ pub proof fn flags_warn_in_time(gust: Gust, age: Size, ticks_ago: Size) {
     and gust.push(age).abs() <= shown.strength * 4 * degree
 }
 
-// **No bluffing.** A gust reaches the very strength that the flags first showed.
-pub proof fn flags_do_not_exaggerate(gust: Gust) {
+// **No bluffing.** A gust reaches the very strength that the flags show, at first or later.
+pub proof fn flags_do_not_exaggerate(gust: Gust, age: Size) {
   claim gust.signal(0) is some(shown) and gust.push(70).abs() == shown.strength * 4 * degree
+  claim if gust.signal(age) is some(later) { gust.push(70).abs() == later.strength * 4 * degree }
 }

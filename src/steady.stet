@@ -76,6 +76,7 @@ pub fn Understudy.new(walker: Walker, is_walking: Bool) -> Understudy {
 
 pub fn Understudy.tick(edit self, push: Force, flags: Signal?) {
   claim before Walker.tick(_, wind) { wind == push }
+  claim Walker.tick.calls.size == if (old @walker).has_fallen() { 0 } else { 1 }
   claim @walker.is_walking == old @walker.is_walking
 
   if @walker.has_fallen() { return }
