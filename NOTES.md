@@ -3,7 +3,7 @@
 ## Open questions about the spec
 - Does "step forward" mean one step for each tap? Here one tap starts the walker stepping and
   "stand still" stops that, because a terminal stops repeating a held key as soon as another is
-  tapped. Up and then Down takes a single step.
+  tapped. Up and then Down takes a single step, or none if both come within one 40 ms tick.
 - Who is "a steady walker"? Here it's a player who sees only the lean and the flags, sees them
   0.28 s late, and taps at most five times a second. A gust counts as survivable if that player
   never passes 20° in it and settles again afterward: both standing and walking, from a 3° lean
@@ -16,6 +16,8 @@
 - Is a walker who keeps setting off at the worst moments in a gust of 3 still "steady"? Here it
   isn't, since it would have survived by standing still or by walking on. To rule out its fall too,
   gusts would have to stop at 2, and the wind would have little room to build.
+- Must every crossing be windier than the last? Here only the first eight are, since harsher gusts
+  wouldn't be fair. Later ones are just longer.
 - Has the player seen a frame once it has been written? Here they have, so a frozen terminal stops
   the game only when the buffers on the way to it are full. Locally that's a frame or two with
   scenery, and a second or more with silhouettes. A network's buffers may hold a whole fall. The
@@ -37,6 +39,7 @@
   a wind depends only on the seed, the rope and which try at it this is.
 - The first rope is 20 m and each adds 5 m, without end. The wind stops getting worse at the eighth,
   where every gust has a strength of 3.
+- The pace score drops any part of a second from the time, so 39.9 s is one second under a par of 40.
 - A lean of 30° on the very last step is a fall.
 - Any key that plays also ends a pause. A screen that's too small pauses the game, and no key plays
   until there's room again.

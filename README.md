@@ -42,7 +42,8 @@ for each second under a par of two seconds a meter.
 - **The true lean.** Each picture's body is given your lean as its angle while you're on the rope,
   and its flags and wind row are given the wind's own signal. The number for the lean gauge is within
   0.1° of the true lean, and its needle's cell is the nearest. These proofs stop at the values that
-  the drawing is given. The pixels and the text are only tested.
+  the drawing is given. The pixels, the text, and that each frame is of the latest tick are only
+  tested.
 - **Retrying.** After a fall, the retry command starts the same rope again, and after a finish, a
   longer one. Either way you start upright and in calm air.
 
@@ -66,6 +67,7 @@ and that it has to end settled, are only tested.
   without. So are the lean gauge and the wind row, without color.
 - The feel: how fast you topple, the wobble, tired arms, windier ropes and the score, and that the
   wind never stalls.
+- That a seed gives the same winds each time.
 - That the game notices a terminal that has stopped taking output, and so sends it every lean. **It
   can't notice frames that wait in a buffer on the way**, as over SSH (see NOTES.md).
 - Which key does what, and that the timer keeps to the real clock while a key is held.
@@ -78,4 +80,4 @@ and that it has to end settled, are only tested.
 | crossing, game | One rope, and a whole sitting |
 | picture, camera, gorge, flags, figure | The picture |
 | gauges, banner | The text around it and over it |
-| view, main | The keys, the timer and the terminal |
+| view, output, main | The keys, the timer and the terminal |
