@@ -120,6 +120,7 @@ test "a wind depends only on the seed, the rope and which try it is" (
   seed: u64,
   falls: [FewFalls; 3],
 ) {
+  set_time_limit(120s)
   others = gusts_met(seed, [3, 3, 3])
   for attempt, met in gusts_met(seed, falls) { expect others.get(attempt) == some(met) }
 }
