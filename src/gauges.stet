@@ -78,10 +78,15 @@ type Reach = Int where 0 <= it <= 30
 
 // Returns the needle's cell, counting from the middle.
 fn needle_cell(lean: Lean, reach: Reach) -> Int {
-  // **True needle.** It's on the cell that's nearest to the lean.
-  claim (result * 30 * degree - lean * reach).abs() <= 15 * degree
+  // **True needle.** It's on the gauge's cell that's nearest to the lean, which is an end in a
+  // fall.
+  claim if lean.abs() < 30 * degree {
+    (result * 30 * degree - lean * reach).abs() <= 15 * degree
+  } else {
+    result == lean.sign() * reach
+  }
 
-  lean.sign() * ((lean.abs() * reach + fall_lean / 2) / fall_lean)
+  lean.sign() * min((lean.abs() * reach + fall_lean / 2) / fall_lean, reach)
 }
 
 // Returns the number beside the gauge, in tenths of a degree.

@@ -55,3 +55,12 @@ test "the pole and arms gauges follow the walker who's on the rope" {
   draw(edit frame, game)
   expect frame.text().lines()[22].trim() == "POLE  · · · · · · ◇ ■ · · · · · · ·  ARMS ■■■■□"
 }
+
+test "after a fall, the needle is on its cross, and the number is still the true lean" {
+  (columns, sign, degrees) = (each(60, 80), each(-1, 1), each(30..=36))
+  var frame = Frame.new((columns, 1))
+  draw_lean(edit frame, 0, Lean(sign * degrees * degree))
+  between = "─".repeat(columns / 2 - 11)
+  (left, right) = if sign < 0 { ("█", "╳") } else { ("╳", "█") }
+  expect frame.text().trim() == "LEAN  {left}{between}┼{between}{right}  {degrees}.0°"
+}
