@@ -27,7 +27,8 @@ fn lines_for(game: Game) -> List<Text> {
     none => [
       "TIGHTROPE IN THE WIND",
       "Leaning left? Tap right, early and gently.",
-      "Flags flying? Slide the pole against them.",
+      "Flags up? Wait for BRACE, and tap back at RELEASE.",
+      "Don't set off in a gust of 3.",
       "Press ↑ to step out",
     ]
   }

@@ -14,6 +14,9 @@ pub const rows_below = 3
 // The lean gauge turns red here, where the pole can barely bring the walker back.
 const dire_lean = 20 * degree
 
+// Taps that start 0.8 s before a gust bring the pole there along with it.
+const brace_ticks = 20
+
 const faint = Style { dim: true }
 const strong = Style { bold: true }
 
@@ -54,7 +57,7 @@ fn draw_progress(edit frame: Frame, row: Int, game: Game) {
   put_at_right(edit frame, row, "FALLS {game.falls}  SCORE {game.score}", strong)
 }
 
-// Says in words what the flags show.
+// Says in words what the flags show, and what to do about it.
 fn draw_wind(edit frame: Frame, row: Int, flags: Signal?) {
   signal = flags else return put_centered(edit frame, row, "calm", faint)
   timing = match signal.phase {
@@ -71,6 +74,19 @@ fn draw_wind(edit frame: Frame, row: Int, flags: Signal?) {
   }
 
   put_centered(edit frame, row, " {arrows} GUST {signal.strength} {timing} {arrows} ", style)
+
+  // The cue goes to one side, so that the countdown doesn't jump when it appears.
+  if cue_for(signal) is some(cue) { frame.append(" {cue}", strong) }
+}
+
+// What to do with the pole, if it's time to move it.
+fn cue_for(signal: Signal) -> Text? {
+  upwind = if signal.side is :left { "→" } else { "←" }
+  match signal.phase {
+    :coming(ticks_left) if ticks_left <= brace_ticks => "BRACE {upwind}"
+    :coming(_) | :blowing => none
+    :easing => "RELEASE"
+  }
 }
 
 // The cells from the middle of the lean gauge to either end, which is a fall.

@@ -10,11 +10,21 @@ test "the wind row gives a gust's direction, strength and timing" {
   (flags, expected) = each(
     (none, "calm"),
     (some(Signal { side: :left, strength: 3, phase: :coming(50) }), "<<< GUST 3 in 2.0 s <<<"),
-    (some(Signal { side: :right, strength: 1, phase: :coming(1) }), "> GUST 1 in 0.1 s >"),
+    (some(Signal { side: :right, strength: 1, phase: :coming(1) }), "> GUST 1 in 0.1 s >  BRACE ←"),
     (some(Signal { side: :right, strength: 5, phase: :blowing }), ">>>>> GUST 5 blowing  >>>>>"),
-    (some(Signal { side: :left, strength: 2, phase: :easing }), "<< GUST 2 easing   <<"),
+    (some(Signal { side: :left, strength: 2, phase: :easing }), "<< GUST 2 easing   <<  RELEASE"),
   )
   expect row_drawn_by((edit frame) => draw_wind(edit frame, 0, flags)) == expected
+}
+
+test "the wind row says BRACE from 0.8 s on the countdown, and points into the wind" {
+  (side, cue) = each((walker.Side.left, "BRACE →"), (:right, "BRACE ←"))
+  for ticks_left in 1..=50 {
+    signal = Signal { side, strength: 3, phase: :coming(ticks_left) }
+    row = row_drawn_by((edit frame) => draw_wind(edit frame, 0, signal))
+    is_due = any tenths in 1..=8 { row.contains("in 0.{tenths} s") }
+    expect row.contains("BRACE") == is_due and row.ends_with(cue) == is_due
+  }
 }
 
 test "the lean gauge has a cell to a degree" {

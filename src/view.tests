@@ -63,6 +63,13 @@ test "the title waits for a key, and P pauses" {
   expect sitting.play("p").text().contains("PAUSED") and sitting.game.crossing.ticks == 1
 }
 
+test "the title says to wait for BRACE, and not to set off in a gust of 3" {
+  var sitting = Sitting.new(size: (60, 18))
+  screen = sitting.play("").text()
+  expect screen.contains("Flags up? Wait for BRACE, and tap back at RELEASE.")
+  expect screen.contains("Don't set off in a gust of 3.")
+}
+
 test "one key retries after a fall" {
   var sitting = Sitting.new()
   walk_to_the_end(edit sitting.game, is_steady: false)
