@@ -49,7 +49,9 @@ pub spec fn Crossing.is_at_start(self) -> Bool {
     and @walker.pole.is_at_rest()
 }
 
-pub fn Crossing.meters(self) -> Int { 15 + 5 * @level }
+pub fn meters_of(level: Level) -> Int { 15 + 5 * level }
+
+pub fn Crossing.meters(self) -> Int { meters_of(@level) }
 
 // This is none while the walker is still on the rope.
 pub fn Crossing.outcome(self) -> Outcome? {
