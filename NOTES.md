@@ -1,6 +1,9 @@
 # Notes
 
 ## Open questions about the spec
+- **Is case 4 of the board's ticket miscounted?** It gives rope 3's first three gusts with `--seed 7`
+  as left 1, right 2 and left 2. Before that ticket they were left 1, right 2, right 2 again, and then
+  left 2. The ticket also says that each rope keeps its winds, so here they're unchanged.
 - Which rope is selected on coming back to the board? Here it's the highest open one, as at the
   start, and not the one that was just played.
 - Is a crossing "at full speed" if it was paused, or slowed by a terminal that couldn't keep up? Here

@@ -2,8 +2,8 @@
 import extra/tui { Frame, Style, display_width }
 import ./game { Game }
 import ./gauges { put_centered }
+import ./logbook { last_rope }
 import ./walker { ticks_per_meter }
-import ./wind { windiest_level }
 
 // The first line is a heading. There are none while the walker is under way.
 fn lines_for(game: Game) -> List<Text> {
@@ -11,27 +11,38 @@ fn lines_for(game: Game) -> List<Text> {
   match crossing.outcome() {
     some(:fell) => [
       "YOU FELL at {crossing.walker.walked / ticks_per_meter} of {crossing.meters()} m",
-      "Press R to try again",
+      "Press R to try again, or B for the board",
     ]
-    some(:across) => {
-      points = crossing.points()
-      harder = if crossing.level < windiest_level { "longer, windier" } else { "longer" }
-      [
-        "ACROSS! +{points.total()}",
-        "distance {points.distance}   poise {points.poise}   pace {points.pace}",
-        "Press Space for a {harder} rope",
-      ]
-    }
+    some(:across) => lines_on_platform(game)
     none if not game.is_paused => []
-    none if crossing.ticks > 0 => ["PAUSED", "Press P to go on"]
+    none if crossing.ticks > 0 => ["PAUSED", "Press P to go on, or B for the board"]
     none => [
       "TIGHTROPE IN THE WIND",
       "Leaning left? Tap right, early and gently.",
       "Flags up? Wait for BRACE, and tap back at RELEASE.",
       "Don't set off in a gust of 3.",
-      "Press ↑ to step out",
+      "Press ↑ to step out, or B for the board",
     ]
   }
+}
+
+fn lines_on_platform(game: Game) -> List<Text> {
+  points = game.crossing.points()
+  var lines: List<Text> = [
+    "ACROSS! {points.total()} points",
+    "distance {points.distance}   poise {points.poise}   pace {points.pace}",
+  ]
+
+  if game.rope() == last_rope {
+    lines.push("*** BRAVO! You have crossed all eight ropes! ***")
+  }
+
+  lines.push(match game.next_rope() {
+    some(_) => "Press Space for a longer, windier rope, B for the board"
+    none => "Press Space for the board"
+  })
+
+  lines
 }
 
 pub fn draw(edit frame: Frame, first_row: Int, game: Game) {

@@ -1,7 +1,7 @@
 import ./crossing
 import ./picture { Look }
 import ./pixels { black, empty_picture, picture_on_screen, pixels_in, white }
-import ./players { walk_to_the_end }
+import ./players { waiting_on_rope, walk_to_the_end }
 import ./walker { Side }
 
 // Measures the angle from the feet to the middle of the head, in degrees, by looking at pixels.
@@ -31,7 +31,7 @@ test "the body is drawn at the true lean" {
 
 // Every third tick on the way from upright to a fall toward `side`.
 fn toppling(side: Side, move: crossing.Move) -> List<Game> {
-  var game = Game.new(1), moments = List<Game>()
+  var game = waiting_on_rope(1), moments = List<Game>()
   game.press(:move(move))
   game.press(:move(:slide(side)))
   while game.is_on_rope() {
@@ -82,7 +82,7 @@ test "the pole is drawn where it is, and not where it has been sent" {
 }
 
 test "a walker who falls is gone in three seconds" {
-  var game = Game.new(1), picture = Picture.new(80, 19, each(Look.all))
+  var game = waiting_on_rope(1), picture = Picture.new(80, 19, each(Look.all))
   walk_to_the_end(edit game, is_steady: false)
   for _ in 0..3 * ticks_per_second { game.tick() }
   empty = copy picture
@@ -92,7 +92,7 @@ test "a walker who falls is gone in three seconds" {
 
 test "the pole is drawn on the side that it was slid to" {
   side = each(Side.all)
-  var game = Game.new(1)
+  var game = waiting_on_rope(1)
   for _ in 0..3 { game.press(:move(:slide(side))) }
   for _ in 0..15 { game.tick() }
   from_rope = pixels_in(picture_on_screen(game, (200, 60), :painted), bamboo)
@@ -103,7 +103,7 @@ test "the pole is drawn on the side that it was slid to" {
 
 test "a walker who falls keeps turning the same way" {
   side = each(Side.all)
-  var game = Game.new(1)
+  var game = waiting_on_rope(1)
   game.press(:move(:slide(side)))
   while game.is_on_rope() { game.tick() }
   for _ in 0..5 { game.tick() }

@@ -2,7 +2,7 @@ import ./figure
 import ./game { Game }
 import ./picture { Look }
 import ./pixels { black, empty_picture, picture_on_screen, pixels_in, pixels_where, white }
-import ./players { moments_of_play, steady_move }
+import ./players { moments_of_play, steady_move, waiting_on_rope }
 import ./steady { SteadyPlayer }
 import ./walker { Side, ticks_per_second }
 
@@ -32,7 +32,7 @@ test "a flag points downwind, and is longer in a stronger gust" {
 test "in calm air a flag hangs" { expect reach_of(none) == (0, 0) }
 
 test "a flag in the gust's color is in view from one end of the rope to the other" {
-  var game = Game.new(each(1, 2)), player = SteadyPlayer.new()
+  var game = waiting_on_rope(1, seed: each(1, 2)), player = SteadyPlayer.new()
   game.press(:move(:walk))
   while game.is_on_rope() {
     if game.crossing.wind.flags() is some(signal) and game.crossing.ticks % 5 == 0 {

@@ -1,31 +1,43 @@
-// A whole sitting: one crossing after another, with retries and a score. Keys come in by `press`,
-// and time only by `tick`.
-import random { Rng }
+// A whole sitting: the board, and the crossings that start from it. Keys come in by `choose` and
+// `press`, and time only by `tick`.
+import random
 import ./crossing { Crossing, Move }
+import ./logbook { Logbook, Rope, last_rope }
 import ./walker { degree }
 
-pub type Command = move(Move) | pause | go_on
+// What a key can do on the board, and away from it.
+pub type Choice = up | down | cross
+pub type Command = move(Move) | pause | go_on | leave
+
+pub type Mode = board | full_speed
 
 pub type Game {
-  // This is drawn from once for each rope, so that falls don't change the winds of later ones.
-  rope_seeds: Rng,
+  seed: u64,
   // The seed of this try's wind, from which a retry's is made.
   wind_seed: u64,
+  pub readonly mode: Mode = :board,
+  // On the board, this is the first try at the selected rope, which has yet to begin.
   pub readonly crossing: Crossing,
-  // The game starts paused, so that it waits for the player.
+  // A crossing from the board starts paused, so that it waits for the player.
   pub readonly is_paused: Bool = true,
-  // The points from every crossing that has been finished.
-  pub readonly score: Int = 0,
+  pub readonly logbook: Logbook,
   pub readonly falls: Size = 0,
   // How long the fall or the cheering has been going on.
   pub readonly ticks_since_end: Size = 0,
 }
+  claim @crossing.level <= 8
+  claim if @mode is :board { @is_paused and @crossing.is_at_start() }
+  // **A locked rope can't be crossed for points.**
+  claim if @mode is :full_speed { @logbook.is_open(@crossing.level) }
 
-pub fn Game.new(seed: u64) -> Game {
-  var rope_seeds = random.new(seed)
-  wind_seed = rope_seeds.next()
-  Game { rope_seeds, wind_seed, crossing: Crossing.new(1, wind_seed) }
+pub fn Game.new(seed: u64, logbook: Logbook = Logbook.new()) -> Game {
+  rope = logbook.highest_open()
+  wind_seed = first_seed(seed, rope)
+  Game { seed, wind_seed, crossing: Crossing.new(rope, wind_seed), logbook }
 }
+
+// The rope that's being crossed, or is selected on the board.
+pub fn Game.rope(self) -> Rope { Rope(@crossing.level) }
 
 pub fn Game.is_on_rope(self) -> Bool { @crossing.outcome() is none }
 
@@ -35,9 +47,27 @@ pub fn Game.pause(edit self) {
   if @is_on_rope() { @is_paused = true }
 }
 
+pub fn Game.choose(edit self, choice: Choice) {
+  claim if old @mode is :board { @crossing.is_at_start() } else { identical(self, old self) }
+
+  if @mode is not :board { return }
+  match choice {
+    :up => if @rope() > 1 { @select(@rope() - 1) }
+    :down => if @rope() < last_rope { @select(@rope() + 1) }
+    :cross => if @logbook.is_open(@rope()) { @mode = :full_speed }
+  }
+}
+
 pub fn Game.press(edit self, command: Command) {
   // **Keys take no time.** On the rope, no key moves the walker, the pole, the wind or the clock.
-  claim if (old self).is_on_rope() { @crossing.is_same_moment(old @crossing) }
+  // The only way off it is to leave for the board from a pause.
+  claim if (old self).is_on_rope() {
+    if command is :leave and old @is_paused {
+      @mode is :board
+    } else {
+      @mode == old @mode and @crossing.is_same_moment(old @crossing)
+    }
+  }
 
   // **One key retries,** on the same rope and at no cost in points.
   claim if (old @crossing).outcome() == :fell and command is :go_on {
@@ -45,29 +75,64 @@ pub fn Game.press(edit self, command: Command) {
       and not @is_paused
       and @crossing.is_at_start()
       and @crossing.level == old @crossing.level
-      and @score == old @score
+      and @logbook == old @logbook
   }
 
-  // From the far platform, the same key leads to a longer rope.
+  // From the far platform, the same key leads to a longer rope, or else to the board.
   claim if (old @crossing).outcome() == :across and command is :go_on {
     @crossing.is_at_start()
-      and @crossing.level == old @crossing.level + 1
-      and @crossing.meters() > (old @crossing).meters()
+      and if old @crossing.level < 8 {
+        @mode is :full_speed
+          and @crossing.level == old @crossing.level + 1
+          and @crossing.meters() > (old @crossing).meters()
+      } else {
+        @mode is :board
+      }
   }
 
-  match @crossing.outcome() {
-    none => {
+  if @mode is :board { return }
+  match (command, @crossing.outcome()) {
+    (:leave, none) if not @is_paused => {}
+    (:leave, _) => @select(@logbook.highest_open())
+    (_, none) => {
       if command is :move(move) { @crossing.make_move(move) }
       @is_paused = command is :pause and not @is_paused
     }
-    some(outcome) => if command is :go_on {
-      level = if outcome is :across { @crossing.level + 1 } else { @crossing.level }
-      @wind_seed = if outcome is :across { @rope_seeds.next() } else { retry_seed(@wind_seed) }
-      @crossing = Crossing.new(level, @wind_seed)
-      @is_paused = false
-      @ticks_since_end = 0
+    (:go_on, some(:fell)) => @start(@rope(), retry_seed(@wind_seed))
+    (:go_on, some(:across)) => match @next_rope() {
+      some(rope) => @start(rope, first_seed(@seed, rope))
+      none => @select(@logbook.highest_open())
     }
+    (:move(_) | :pause, some(_)) => {}
   }
+}
+
+// The rope that the far platform leads to, or none if it leads to the board.
+pub fn Game.next_rope(self) -> Rope? { Rope.of(@rope() + 1) }
+
+// Shows the board, with this rope selected.
+fn Game.select(edit self, rope: Rope) {
+  @wind_seed = first_seed(@seed, rope)
+  @crossing = Crossing.new(rope, @wind_seed)
+  @ticks_since_end = 0
+  @is_paused = true
+  @mode = :board
+}
+
+fn Game.start(edit self, rope: Rope, wind_seed: u64) {
+  proved require @mode is :full_speed and @logbook.is_open(rope)
+
+  @wind_seed = wind_seed
+  @crossing = Crossing.new(rope, wind_seed)
+  @ticks_since_end = 0
+  @is_paused = false
+}
+
+// Each rope has its own draw from the sitting's seed, so its wind is the same however it's reached.
+fn first_seed(seed: u64, rope: Rope) -> u64 {
+  var rng = random.new(seed)
+  for _ in 1..rope { _ = rng.next() }
+  rng.next()
 }
 
 fn retry_seed(last_seed: u64) -> u64 {
@@ -98,7 +163,7 @@ pub fn Game.tick(edit self) {
 
   @crossing.tick()
   match @crossing.outcome() {
-    some(:across) => @score += @crossing.points().total()
+    some(:across) => _ = @logbook.record(@rope(), u16(@crossing.points().total()))
     some(:fell) => @falls += 1
     none => {}
   }

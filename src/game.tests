@@ -1,8 +1,8 @@
 import ./gust { Gust }
-import ./players { walk_to_the_end }
+import ./players { waiting_on_rope, walk_to_the_end }
 
 test "the game waits for the first key, and can be paused" {
-  var game = Game.new(1)
+  var game = waiting_on_rope(1)
   game.tick()
   expect game.crossing.ticks == 0
 
@@ -18,18 +18,20 @@ test "the game waits for the first key, and can be paused" {
 }
 
 test "a crossing is scored once, and the next is longer" {
-  var game = Game.new(1)
+  var game = waiting_on_rope(1)
   walk_to_the_end(edit game, is_steady: true)
   for _ in 0..10 { game.tick() }
   earned = game.crossing.points().total()
-  expect game.score == earned and earned > 500
+  expect game.logbook.score() == earned and earned > 500
 
   game.press(:go_on)
-  expect game.crossing.level == 2 and game.crossing.meters() == 25 and game.score == earned
+  expect game.crossing.level == 2
+    and game.crossing.meters() == 25
+    and game.logbook.score() == earned
 }
 
 test "after a fall, only the retry key starts again" {
-  var game = Game.new(1)
+  var game = waiting_on_rope(1)
   walk_to_the_end(edit game, is_steady: false)
   for command in [Command.move(:slide(:left)), :move(:walk), :pause] {
     game.press(command)
@@ -43,7 +45,7 @@ test "after a fall, only the retry key starts again" {
 }
 
 test "the retry key doesn't restart a crossing that's under way" {
-  var game = Game.new(1)
+  var game = waiting_on_rope(1)
   game.press(:move(:walk))
   game.tick()
   game.press(:go_on)
@@ -57,9 +59,10 @@ fn first_gust(game: Game) -> Gust? {
 }
 
 test "a seed decides the wind, and a retry brings a new one" {
-  var game = Game.new(5)
+  var game = waiting_on_rope(1, seed: 5)
   first = first_gust(game)
-  expect first == first_gust(Game.new(5)) and first != first_gust(Game.new(6))
+  expect first == first_gust(waiting_on_rope(1, seed: 5))
+    and first != first_gust(waiting_on_rope(1, seed: 6))
 
   walk_to_the_end(edit game, is_steady: false)
   game.press(:go_on)
@@ -67,7 +70,7 @@ test "a seed decides the wind, and a retry brings a new one" {
 }
 
 test "any key that plays ends a pause" (move: Move) {
-  var game = Game.new(1)
+  var game = waiting_on_rope(1)
   game.press(:move(:walk))
   game.tick()
   game.press(:pause)
@@ -77,18 +80,18 @@ test "any key that plays ends a pause" (move: Move) {
 }
 
 test "the score adds up over crossings, and each ending starts its own clock" {
-  var game = Game.new(1), earned = 0
+  var game = waiting_on_rope(1), earned = 0
   for _ in 0..3 {
     walk_to_the_end(edit game, is_steady: true)
     earned += game.crossing.points().total()
-    expect game.score == earned and game.ticks_since_end == 0
+    expect game.logbook.score() == earned and game.ticks_since_end == 0
     game.tick()
     game.press(:go_on)
   }
 }
 
 test "a fall on the first rope doesn't change a seed's wind on the second" {
-  var clean = Game.new(7), fallen = Game.new(7)
+  var clean = waiting_on_rope(1, seed: 7), fallen = waiting_on_rope(1, seed: 7)
   walk_to_the_end(edit fallen, is_steady: false)
   fallen.press(:go_on)
 
@@ -104,7 +107,7 @@ type FewFalls = Int where 0 <= it <= 3
 // Falls this many times on each rope before crossing it. Returns each try's first gust, by its rope
 // and the falls on that rope so far.
 fn gusts_met(seed: u64, falls: [FewFalls; 3]) -> Map<(Int, Int), Gust?> {
-  var game = Game.new(seed), gusts = Map<(Int, Int), Gust?>()
+  var game = waiting_on_rope(1, seed: seed), gusts = Map<(Int, Int), Gust?>()
   for rope, count in falls {
     for so_far in 0..=count {
       gusts[(rope, so_far)] = first_gust(game)
@@ -123,4 +126,46 @@ test "a wind depends only on the seed, the rope and which try it is" (
   set_time_limit(120s)
   others = gusts_met(seed, [3, 3, 3])
   for attempt, met in gusts_met(seed, falls) { expect others.get(attempt) == some(met) }
+}
+
+fn first_four_gusts(game: Game) -> Text {
+  var wind = copy game.crossing.wind, gusts = List<Text>()
+  while gusts.size < 4 {
+    wind.tick()
+    if wind.age == 0 and wind.gust is some(gust) { gusts.push("{gust.side} {gust.strength}") }
+  }
+
+  gusts.join(", ")
+}
+
+// These were recorded from the game before it had a board. See NOTES.md about the third.
+const gusts_of_seed_7: List<Text> = [
+  "left 1, right 1, right 1, right 1",
+  "right 2, right 2, right 2, right 1",
+  "left 1, right 2, right 2, left 2",
+  "right 3, right 3, right 1, right 1",
+  "left 1, right 2, right 1, left 2",
+  "left 2, left 2, left 3, right 2",
+  "right 3, left 3, left 2, right 3",
+  "right 3, left 3, left 3, right 3",
+]
+
+test "a seed keeps its winds on each rope, from the board and from the board after a fall" {
+  rope: Rope = each(1..=8)
+  var game = waiting_on_rope(rope, seed: 7)
+  expect first_four_gusts(game) == gusts_of_seed_7[rope - 1]
+
+  walk_to_the_end(edit game, is_steady: false)
+  for command in [Command.go_on, :pause, :leave] { game.press(command) }
+  game.choose(:cross)
+  expect first_four_gusts(game) == gusts_of_seed_7[rope - 1]
+}
+
+test "a seed keeps its winds on each rope that's reached from the one before" {
+  var game = waiting_on_rope(1, seed: 7)
+  for expected in gusts_of_seed_7 {
+    expect first_four_gusts(game) == expected
+    walk_to_the_end(edit game, is_steady: true)
+    game.press(:go_on)
+  }
 }

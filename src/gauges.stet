@@ -17,8 +17,8 @@ const dire_lean = 20 * degree
 // Taps that start 0.8 s before a gust bring the pole there along with it.
 const brace_ticks = 20
 
-const faint = Style { dim: true }
-const strong = Style { bold: true }
+pub const faint = Style { dim: true }
+pub const strong = Style { bold: true }
 
 pub fn draw(edit frame: Frame, game: Game) {
   claim before draw_lean(_, _, lean) { lean == game.crossing.walker.lean }
@@ -54,7 +54,11 @@ fn draw_progress(edit frame: Frame, row: Int, game: Game) {
   crossing = game.crossing
   frame.put(1, row, "CROSSING {crossing.level}", strong)
   frame.append("  {crossing.walker.walked / ticks_per_meter}/{crossing.meters()} m", Style {})
-  put_at_right(edit frame, row, "FALLS {game.falls}  SCORE {game.score}", strong)
+  draw_totals(edit frame, row, game)
+}
+
+pub fn draw_totals(edit frame: Frame, row: Int, game: Game) {
+  put_at_right(edit frame, row, "FALLS {game.falls}  SCORE {game.logbook.score()}", strong)
 }
 
 // Says in words what the flags show, and what to do about it.

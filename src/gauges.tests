@@ -1,3 +1,4 @@
+import ./players { waiting_on_rope }
 import ./walker { Walker }
 
 fn row_drawn_by(draw_row: fn(edit Frame)) -> Text {
@@ -58,7 +59,7 @@ test "at any width, the needle is as far toward its cross as the lean is toward 
 }
 
 test "the pole and arms gauges follow the walker who's on the rope" {
-  var game = Game.new(1), frame = Frame.new((80, 24))
+  var game = waiting_on_rope(1), frame = Frame.new((80, 24))
   game.press(:move(:stand))
   for _ in 0..55 { game.tick() }
   game.press(:move(:slide(:left)))

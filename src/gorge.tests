@@ -1,6 +1,5 @@
-import ./game { Game }
 import ./pixels { pixels_in }
-import ./players { walk_to_the_end }
+import ./players { waiting_on_rope, walk_to_the_end }
 
 fn pixels_of(color: Rgb, crossing: Crossing) -> Int {
   var picture = Picture.new(80, 19, :painted)
@@ -9,7 +8,7 @@ fn pixels_of(color: Rgb, crossing: Crossing) -> Int {
 }
 
 test "the walker starts high over the river, and ends on the far platform" {
-  var game = Game.new(1)
+  var game = waiting_on_rope(1)
   start = game.crossing
   walk_to_the_end(edit game, is_steady: true)
   expect meters_ahead(start) == 20.0 and meters_ahead(game.crossing) == 0.0

@@ -4,6 +4,7 @@ import system { FakeEnv, FakeLog, FakeStdin, FakeStdout }
 import tasks
 import unix { FakeTerminal }
 import extra/tui
+import ./players { waiting_on_rope }
 import ./walker { degree }
 
 with Env = FakeEnv.new(),
@@ -16,6 +17,7 @@ with Env = FakeEnv.new(),
 test "q quits, and the terminal is put back" {
   // If the q were lost, the program would rightly keep running.
   run_as_written()
+  Stdin.after(1s, " ")
   Stdin.after(2s, "q")
   expect main() == 0 and Terminal.mode is :normal
   expect Stdout.out.contains("LEAN")
@@ -44,6 +46,7 @@ test "it paints the scenery only where there are colors enough" {
   (name, value, is_painted) = each(("COLORTERM", "truecolor", true), ("NO_COLOR", "1", false))
   Env.vars["TERM"] = "xterm"
   Env.vars[name] = value
+  Stdin.after(50ms, " ")
   Stdin.after(100ms, "q")
   expect main() == 0 and Stdout.out.contains("48;2;") == is_painted
 }
@@ -74,7 +77,7 @@ fn play_through_freeze(start: Duration, length: Duration) {
 test "the walker doesn't fall while the terminal is frozen" {
   run_as_written()
   Env.arguments = ["--seed", "7"]
-  Stdin.after(100ms, "w")
+  Stdin.after(100ms, " w")
   Stdin.after(8700ms, "q")
   play_through_freeze(600ms, 8s)
   expect Stdout.out.contains("LEAN") and not Stdout.out.contains("YOU FELL")
@@ -96,7 +99,7 @@ fn rows_shown(row: Size) -> List<Text> {
 
 // What the lean gauge should read at each tick of a walk with no taps, from the start to the fall.
 fn true_readings(seed: u64) -> List<Text> {
-  var game = Game.new(seed), readings: List<Text> = ["0.0°"]
+  var game = waiting_on_rope(1, seed: seed), readings: List<Text> = ["0.0°"]
   game.press(:move(:walk))
   while game.is_on_rope() {
     game.tick()
@@ -120,7 +123,7 @@ test "however the terminal freezes, it's sent every lean on the way to a fall" (
   var expected = true_readings(seed)
   frozen_ms = 10 * Int(length)
   quit_ms = 40 * expected.size + frozen_ms + 500
-  Stdin.after(100ms, "w")
+  Stdin.after(100ms, " w")
   if is_key_held {
     for ms in 200..quit_ms by 90 { Stdin.after(Duration.from_ms(ms), "w") }
   }
@@ -139,11 +142,11 @@ test "--seed chooses the wind that's played" {
   seed = each(1..=8)
   Env.arguments = ["--seed", "{seed}"]
   Env.vars["NO_COLOR"] = "1"
-  Stdin.after(100ms, "s")
+  Stdin.after(100ms, " s")
   Stdin.after(4s, "q")
   expect main() == 0
 
-  var wind = Game.new(u64(seed)).crossing.wind
+  var wind = waiting_on_rope(1, seed: u64(seed)).crossing.wind
   while wind.gust is none { wind.tick() }
   expect rows_shown(1).last() is some(row)
     and row.contains(if wind.gust?.side == :left { "< GUST" } else { "> GUST" })

@@ -1,7 +1,22 @@
 // Players that the tests of several modules use.
 import ./crossing { Crossing, Move }
 import ./game { Game }
+import ./logbook { Logbook, Rope }
 import ./steady { Sight, SteadyPlayer }
+
+// A logbook in which the first ropes have these bests.
+pub fn logbook_with(bests: [u16]) -> Logbook {
+  var logbook = Logbook.new()
+  for index, best in bests { _ = logbook.record(index + 1, best) }
+  logbook
+}
+
+// A game in which this rope has just been taken from the board.
+pub fn waiting_on_rope(rope: Rope, seed: u64 = 1) -> Game {
+  var game = Game.new(seed, logbook_with(List.filled(rope - 1, u16(500))))
+  game.choose(:cross)
+  game
+}
 
 // Returns what the steady player does in this tick, if anything.
 pub fn steady_move(edit player: SteadyPlayer, crossing: Crossing) -> Move? {
@@ -23,7 +38,7 @@ pub fn walk_to_the_end(edit game: Game, is_steady: Bool) {
 
 // The game at every 23rd tick of a steady walk over the first five ropes.
 pub fn moments_of_play() -> List<Game> {
-  var game = Game.new(1), moments = List<Game>()
+  var game = waiting_on_rope(1), moments = List<Game>()
   for _ in 0..5 {
     var player = SteadyPlayer.new()
     game.press(:move(:walk))

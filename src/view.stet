@@ -2,10 +2,11 @@
 import extra/term_ui as ui
 import extra/tui { Frame, Key }
 import ./banner
+import ./board
 import ./camera { Camera }
 import ./figure
 import ./flags
-import ./game { Command, Game }
+import ./game { Choice, Command, Game }
 import ./gauges
 import ./gorge
 import ./picture { Look, Picture }
@@ -28,6 +29,16 @@ const bindings: List<(Key, Command)> = [
   (:char('r'), :go_on),
   (:char(' '), :go_on),
   (:enter, :go_on),
+  (:char('b'), :leave),
+]
+
+const board_bindings: List<(Key, Choice)> = [
+  (:up, :up),
+  (:char('w'), :up),
+  (:down, :down),
+  (:char('s'), :down),
+  (:char(' '), :cross),
+  (:enter, :cross),
 ]
 
 // This runs again after every key or timer, so it changes the game only inside a handler.
@@ -48,7 +59,11 @@ fn play(edit game: Game, look: Look, has_room: Bool, is_backed_up: Bool) {
   // **Nothing happens out of sight.** While the screen is too small, the crossing stays as it was.
   claim if not has_room { identical(game.crossing, old game.crossing) }
 
-  if has_room {
+  if has_room and game.mode is :board {
+    for (key, choice) in board_bindings {
+      if is_pressed_in_either_case(key) { game.choose(choice) }
+    }
+  } else if has_room {
     for (key, command) in bindings {
       if is_pressed_in_either_case(key) { game.press(command) }
     }
@@ -61,7 +76,9 @@ fn play(edit game: Game, look: Look, has_room: Bool, is_backed_up: Bool) {
     if not has_room { game.pause() } else if not is_backed_up { game.tick() }
   }
 
-  if has_room {
+  if has_room and game.mode is :board {
+    ui.canvas((edit frame) => board.draw(edit frame, game))
+  } else if has_room {
     ui.canvas((edit frame) => draw(edit frame, game, look))
   } else {
     ui.text("Paused. Make the terminal at least {min_columns} by {min_rows}, or press Q to quit.")

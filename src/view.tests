@@ -1,7 +1,7 @@
 // A Session runs the view with no terminal.
 import extra/tui { Frame }
 import ./gust { Phase, Signal, Strength }
-import ./players { moments_of_play, walk_to_the_end }
+import ./players { logbook_with, moments_of_play, waiting_on_rope, walk_to_the_end }
 import ./steady { Sight, SteadyPlayer }
 import ./walker { Side, degree }
 
@@ -12,8 +12,8 @@ const down = "\x1b[B"
 
 type Sitting { game: Game, session: ui.Session, look: Look = :painted }
 
-fn Sitting.new(seed: u64 = 1, size: (Int, Int) = (80, 24)) -> Sitting {
-  var sitting = Sitting { game: Game.new(seed), session: ui.Session.new(size) }
+fn Sitting.new(take game: Game = waiting_on_rope(1), size: (Int, Int) = (80, 24)) -> Sitting {
+  var sitting = Sitting { game, session: ui.Session.new(size) }
   _ = sitting.render()
   sitting
 }
@@ -83,19 +83,22 @@ test "one key retries after a fall" {
 test "the far platform shows the points, and leads to the next rope" {
   var sitting = Sitting.new()
   walk_to_the_end(edit sitting.game, is_steady: true)
-  expect sitting.play("").text().contains("ACROSS! +{sitting.game.score}")
+  expect sitting.play("").text().contains("ACROSS! {sitting.game.logbook.score()} points")
   expect sitting.play(" ").text().contains("CROSSING 2  0/25 m")
 }
 
-test "the eighth platform doesn't promise more wind, since there's no more to come" {
+test "the eighth platform celebrates, promises no further rope, and leads to the board" {
   var sitting = Sitting.new()
   for _ in 0..8 {
+    expect not sitting.render().text().contains("BRAVO")
     sitting.game.press(:go_on)
     walk_to_the_end(edit sitting.game, is_steady: true)
   }
 
   screen = sitting.play("").text()
-  expect screen.contains("CROSSING 8") and screen.contains("Press Space for a longer rope")
+  expect screen.contains("CROSSING 8") and screen.contains("BRAVO")
+  expect screen.contains("Press Space for the board") and not screen.contains("longer")
+  expect ropes_on(sitting.play(" "))[7].starts_with("> 8 55 m")
 }
 
 test "the game doesn't run while the screen is too small to show it" {
@@ -118,7 +121,8 @@ test "taps don't slide the pole while the screen is too small to show it" {
 }
 
 test "any keys can be played on a screen of any size" (columns: u8, rows: u8, choices: List<u8>) {
-  var sitting = Sitting.new(size: (Int(columns % 100), Int(rows % 40)))
+  var sitting =
+    Sitting.new(each(Game.new(1), waiting_on_rope(1)), (Int(columns % 100), Int(rows % 40)))
   sitting.look = each(Look.all)
   for choice in choices.first_items(8) {
     events = sitting.session.active_events()
@@ -185,4 +189,70 @@ test "a steady player gets across on what the screen shows, and every frame has 
   }
 
   expect sitting.game.crossing.level == 4 and sitting.game.crossing.outcome() == :across
+}
+
+// The board's row for each rope, without its padding or its drawing of the rope.
+fn ropes_on(frame: Frame) -> List<Text> {
+  screen = frame.text()
+  rows = screen.lines().filter(row => row.contains("├"))
+  rows.map(row => row.words().filter(word => not word.contains("├")).join(" "))
+}
+
+test "a new board fits the smallest screen, with the first rope selected and the rest locked" {
+  var sitting = Sitting.new(Game.new(1), (60, 18))
+  screen = sitting.play("", 5s).text()
+  expect screen.lines().map(row => "{row.trim_end()}").filter(row => row != "") == [
+    " TIGHTROPE IN THE WIND                     FALLS 0  SCORE 0",
+    "       ROPE  LENGTH                        BEST  MEDAL",
+    "     > 1     20 m  ├──────┤                open",
+    "       2     25 m  ├────────┤              locked",
+    "       3     30 m  ├──────────┤            locked",
+    "       4     35 m  ├────────────┤          locked",
+    "       5     40 m  ├──────────────┤        locked",
+    "       6     45 m  ├────────────────┤      locked",
+    "       7     50 m  ├──────────────────┤    locked",
+    "       8     55 m  ├────────────────────┤  locked",
+    "              ↑↓ select   Enter cross   Q quit",
+  ]
+}
+
+test "the board shows each best and its medal, and starts at the highest open rope" {
+  var sitting = Sitting.new(Game.new(1, logbook_with([550, 650, 700])))
+  board = sitting.play("")
+  expect ropes_on(board)[..5] == [
+    "1 20 m 550 GOLD", "2 25 m 650 SILVER", "3 30 m 700 BRONZE", "> 4 35 m open", "5 40 m locked",
+  ]
+  expect board.text().contains("SCORE 1900")
+}
+
+test "the selection doesn't wrap, and a locked rope can't be taken" {
+  var sitting = Sitting.new(Game.new(1))
+  expect ropes_on(sitting.play(up))[0] == "> 1 20 m open"
+  expect ropes_on(sitting.play("{down}\r "))[1] == "> 2 25 m locked"
+  expect ropes_on(sitting.play(down.repeat(9)))[7] == "> 8 55 m locked"
+  expect ropes_on(sitting.play("{up}brp{left}"))[6] == "> 7 50 m locked"
+}
+
+test "Enter or Space takes an open rope, and the walker waits to step out" {
+  var sitting = Sitting.new(Game.new(1, logbook_with([550, 650])))
+  screen = sitting.play("{up}{each("\r", " ")}", 5s).text()
+  expect screen.contains("CROSSING 2  0/25 m") and screen.contains("Press ↑ to step out")
+  expect sitting.game.crossing.ticks == 0
+}
+
+test "B does nothing under way, and from a wait or a pause it leaves with nothing recorded" {
+  var sitting = Sitting.new(Game.new(1))
+  board = sitting.play("").text()
+  expect sitting.play(" b").text() == board
+
+  _ = sitting.play(" {up}")
+  expect sitting.play("b").text().contains("LEAN") and sitting.game.crossing.ticks == 2
+  expect sitting.play("pB").text() == board
+}
+
+test "B leaves a crossing that has ended" {
+  (is_steady, second_rope) = each((true, "> 2 25 m open"), (false, "2 25 m locked"))
+  var sitting = Sitting.new()
+  walk_to_the_end(edit sitting.game, is_steady)
+  expect ropes_on(sitting.play("b"))[1] == second_rope
 }

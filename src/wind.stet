@@ -7,9 +7,6 @@ import ./walker { Force, Walker, ticks_per_second }
 // Which crossing this is.
 pub type Level = Size where it >= 1
 
-// From this crossing on, `propose_gust` has reached all of its limits.
-pub const windiest_level = 8
-
 const opening_calm = 3 * ticks_per_second
 
 // Harsher gusts than this can pass their rehearsals, and still fell a steady walker who stops and

@@ -1,8 +1,7 @@
 import extra/tui { Frame }
 import ./banner
 import ./crossing { Crossing }
-import ./game { Game }
-import ./players { steady_move, walk_to_the_end }
+import ./players { steady_move, waiting_on_rope, walk_to_the_end }
 import ./steady { SteadyPlayer }
 import ./walker { notch }
 
@@ -25,8 +24,8 @@ test "later crossings are windier" {
 }
 
 test "the player is promised a windier rope just when the next one has more wind" {
-  var game = Game.new(1)
-  for _ in 0..10 {
+  var game = waiting_on_rope(1)
+  for _ in 0..8 {
     walk_to_the_end(edit game, is_steady: true)
     var frame = Frame.new((80, 4))
     banner.draw(edit frame, 0, game)

@@ -30,6 +30,7 @@ fn main() {
   terminal = Exec.stream(child, :input) else panic("it has no terminal")
   var screen = tui.Pane.new(80, 24, 0)
   wait_for(terminal, edit screen, "TIGHTROPE IN THE WIND")
+  terminal.add(" ".bytes)
 
   // A meter is 30 ticks, and the first of them may come at once.
   started = Clock.monotonic()
