@@ -2,7 +2,7 @@
 import extra/tui { Frame, Style, display_width }
 import ./game { Game }
 import ./gauges { put_centered }
-import ./logbook { last_rope }
+import ./logbook { last_rope, medal_for }
 import ./walker { ticks_per_meter }
 
 // The first line is a heading. There are none while the walker is under way.
@@ -29,7 +29,7 @@ fn lines_for(game: Game) -> List<Text> {
 fn lines_on_platform(game: Game) -> List<Text> {
   points = game.crossing.points()
   var lines: List<Text> = [
-    "ACROSS! {points.total()} points",
+    "ACROSS! {points.total()} points   {award(game)}",
     "distance {points.distance}   poise {points.poise}   pace {points.pace}",
   ]
 
@@ -43,6 +43,11 @@ fn lines_on_platform(game: Game) -> List<Text> {
   })
 
   lines
+}
+
+fn award(game: Game) -> Text {
+  medal = medal_for(game.rope(), game.crossing.points().total()).name.upper_ascii()
+  if game.is_new_best { "{medal}   NEW BEST" } else { medal }
 }
 
 pub fn draw(edit frame: Frame, first_row: Int, game: Game) {

@@ -21,6 +21,8 @@ pub type Game {
   // A crossing from the board starts paused, so that it waits for the player.
   pub readonly is_paused: Bool = true,
   pub readonly logbook: Logbook,
+  // Whether the latest crossing to be finished set a best.
+  pub readonly is_new_best: Bool = false,
   pub readonly falls: Size = 0,
   // How long the fall or the cheering has been going on.
   pub readonly ticks_since_end: Size = 0,
@@ -163,7 +165,7 @@ pub fn Game.tick(edit self) {
 
   @crossing.tick()
   match @crossing.outcome() {
-    some(:across) => _ = @logbook.record(@rope(), u16(@crossing.points().total()))
+    some(:across) => @is_new_best = @logbook.record(@rope(), u16(@crossing.points().total()))
     some(:fell) => @falls += 1
     none => {}
   }

@@ -1,5 +1,6 @@
 // A Session runs the view with no terminal.
 import extra/tui { Frame }
+import ./expert { cross_for }
 import ./gust { Phase, Signal, Strength }
 import ./players { logbook_with, moments_of_play, waiting_on_rope, walk_to_the_end }
 import ./steady { Sight, SteadyPlayer }
@@ -255,4 +256,36 @@ test "B leaves a crossing that has ended" {
   var sitting = Sitting.new()
   walk_to_the_end(edit sitting.game, is_steady)
   expect ropes_on(sitting.play("b"))[1] == second_rope
+}
+
+// The first line of the banner, which has to be drawn over scenery.
+fn heading_of(frame: Frame) -> Text {
+  frame.text().lines()[2].replace("▀", "").words().list().join(" ")
+}
+
+test "the banner names each crossing's medal, and a first or higher score is a NEW BEST" {
+  var sitting = Sitting.new(Game.new(1), (60, 18))
+  for (points, award) in [
+    (479, "BRONZE NEW BEST"),
+    (480, "SILVER NEW BEST"),
+    (539, "SILVER NEW BEST"),
+    (540, "GOLD NEW BEST"),
+    (540, "GOLD"),
+    (500, "SILVER"),
+  ] {
+    _ = sitting.play("b{up}\r")
+    cross_for(points, edit sitting.game)
+    expect heading_of(sitting.play("")) == "ACROSS! {points} points {award}"
+  }
+
+  board = sitting.play("b")
+  expect ropes_on(board)[0] == "1 20 m 540 GOLD" and board.text().contains("SCORE 540")
+}
+
+test "gold on the eighth rope takes 1485" {
+  (points, medal) = each((1485, "GOLD"), (1484, "SILVER"))
+  var sitting = Sitting.new(waiting_on_rope(8), (60, 18))
+  cross_for(points, edit sitting.game)
+  expect heading_of(sitting.play("")) == "ACROSS! {points} points {medal} NEW BEST"
+  expect ropes_on(sitting.play(" "))[7] == "> 8 55 m {points} {medal}"
 }

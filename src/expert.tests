@@ -1,0 +1,57 @@
+// A player with no human limits, who can cross a rope for an exact score.
+import ./crossing { Crossing, Move }
+import ./game { Game }
+import ./walker { degree, max_notches, notch, pole_delay, ticks_per_second }
+
+// The moves to make before each tick.
+pub type Script = List<List<Move>>
+
+// Steers toward a lean by where the walker will be when the pole answers.
+fn taps_toward(lean: Int, crossing: Crossing) -> List<Move> {
+  var ahead = crossing.walker
+  for _ in 0..pole_delay { ahead.tick(crossing.wind.push()) }
+  push = if crossing.wind.gust is some(gust) { gust.push(crossing.wind.age + 9) } else { 0 }
+  pull = ahead.lean + push + 6 * (ahead.lean - lean) + 3 * ahead.spin * ticks_per_second
+  aim = (-(pull + notch / 2).floor_div(notch)).clamp(-max_notches, max_notches)
+  notches = aim - crossing.walker.pole.aim
+  List.filled(notches.abs(), Move.slide(if notches < 0 { :left } else { :right }))
+}
+
+type Attempt { crossing: Crossing, script: Script = [] }
+
+fn Attempt.play_until(edit self, tick: Int, gait: Move, lean: Int) {
+  while @crossing.ticks < tick and @crossing.outcome() is none {
+    var moves = taps_toward(lean, @crossing)
+    if @crossing.walker.is_walking != (gait is :walk) { moves.push(gait) }
+    for move in moves { @crossing.make_move(move) }
+    @crossing.tick()
+    @script.push(moves)
+  }
+}
+
+// A flawless crossing is worth 28 a meter. This sheds tens by setting off late, and the rest by
+// leaning in the last few steps.
+pub fn script_for(points: Int, start: Crossing) -> Script {
+  wait = (28 * start.meters() - points) / 10 * ticks_per_second
+  end = wait + 30 * start.meters()
+  var upright = Attempt { crossing: start }
+  upright.play_until(wait, :stand, lean: 0)
+  for ticks_left in reverse 0..60 {
+    upright.play_until(end - ticks_left, :walk, lean: 0)
+    for degrees in [-9, -8, 8, 9] {
+      var leaning = copy upright
+      leaning.play_until(end, :walk, lean: degrees * degree)
+      if leaning.crossing.points().total() == points { return leaning.script }
+    }
+  }
+
+  panic("no crossing was found for {points}")
+}
+
+pub fn cross_for(points: Int, edit game: Game) {
+  for moves in script_for(points, game.crossing) {
+    if game.is_paused { game.press(:pause) }
+    for move in moves { game.press(:move(move)) }
+    game.tick()
+  }
+}
