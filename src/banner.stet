@@ -33,7 +33,7 @@ fn lines_on_platform(game: Game) -> List<Text> {
     "distance {points.distance}   poise {points.poise}   pace {points.pace}",
   ]
 
-  if game.rope() == last_rope {
+  if game.mode is :full_speed and game.rope() == last_rope {
     lines.push("*** BRAVO! You have crossed all eight ropes! ***")
   }
 
@@ -46,6 +46,8 @@ fn lines_on_platform(game: Game) -> List<Text> {
 }
 
 fn award(game: Game) -> Text {
+  if game.mode is :practice { return "PRACTICE" }
+
   medal = medal_for(game.rope(), game.crossing.points().total()).name.upper_ascii()
   if game.is_new_best { "{medal}   NEW BEST" } else { medal }
 }

@@ -24,10 +24,15 @@ pub fn draw(edit frame: Frame, game: Game) {
   }
 
   if not game.logbook.is_open(game.rope()) {
-    put_centered(edit frame, top + last_rope + 2, "Cross rope {game.rope() - 1} to open it", strong)
+    put_centered(
+      edit frame,
+      top + last_rope + 2,
+      "Cross rope {game.rope() - 1} to open it, or press T to practice",
+      strong,
+    )
   }
 
-  put_centered(edit frame, frame.rows - 1, "↑↓ select   Enter cross   Q quit", faint)
+  put_centered(edit frame, frame.rows - 1, "↑↓ select   Enter cross   T practice   Q quit", faint)
 }
 
 fn draw_rope(edit frame: Frame, row: Int, logbook: Logbook, rope: Rope, is_selected: Bool) {

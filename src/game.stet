@@ -6,10 +6,15 @@ import ./logbook { Logbook, Rope, last_rope }
 import ./walker { degree }
 
 // What a key can do on the board, and away from it.
-pub type Choice = up | down | cross
+pub type Choice = up | down | cross | practice
 pub type Command = move(Move) | pause | go_on | leave
 
-pub type Mode = board | full_speed
+// Practice has the very same ticks as any crossing, and only waits longer between them.
+pub table Mode | tick_time: Duration {
+  board        | walker.tick_time
+  full_speed   | walker.tick_time
+  practice     | walker.tick_time * 2
+}
 
 pub type Game {
   seed: u64,
@@ -57,6 +62,7 @@ pub fn Game.choose(edit self, choice: Choice) {
     :up => if @rope() > 1 { @select(@rope() - 1) }
     :down => if @rope() < last_rope { @select(@rope() + 1) }
     :cross => if @logbook.is_open(@rope()) { @mode = :full_speed }
+    :practice => @mode = :practice
   }
 }
 
@@ -71,19 +77,20 @@ pub fn Game.press(edit self, command: Command) {
     }
   }
 
-  // **One key retries,** on the same rope and at no cost in points.
+  // **One key retries,** on the same rope, at the same speed and at no cost in points.
   claim if (old @crossing).outcome() == :fell and command is :go_on {
     @is_on_rope()
       and not @is_paused
       and @crossing.is_at_start()
       and @crossing.level == old @crossing.level
+      and @mode == old @mode
       and @logbook == old @logbook
   }
 
   // From the far platform, the same key leads to a longer rope, or else to the board.
   claim if (old @crossing).outcome() == :across and command is :go_on {
     @crossing.is_at_start()
-      and if old @crossing.level < 8 {
+      and if old @mode is :full_speed and old @crossing.level < 8 {
         @mode is :full_speed
           and @crossing.level == old @crossing.level + 1
           and @crossing.meters() > (old @crossing).meters()
@@ -110,7 +117,9 @@ pub fn Game.press(edit self, command: Command) {
 }
 
 // The rope that the far platform leads to, or none if it leads to the board.
-pub fn Game.next_rope(self) -> Rope? { Rope.of(@rope() + 1) }
+pub fn Game.next_rope(self) -> Rope? {
+  if @mode is :practice { none } else { Rope.of(@rope() + 1) }
+}
 
 // Shows the board, with this rope selected.
 fn Game.select(edit self, rope: Rope) {
@@ -122,7 +131,7 @@ fn Game.select(edit self, rope: Rope) {
 }
 
 fn Game.start(edit self, rope: Rope, wind_seed: u64) {
-  proved require @mode is :full_speed and @logbook.is_open(rope)
+  proved require @mode is :practice or (@mode is :full_speed and @logbook.is_open(rope))
 
   @wind_seed = wind_seed
   @crossing = Crossing.new(rope, wind_seed)
@@ -164,6 +173,8 @@ pub fn Game.tick(edit self) {
   }
 
   @crossing.tick()
+  if @mode is :practice { return }
+
   match @crossing.outcome() {
     some(:across) => @is_new_best = @logbook.record(@rope(), u16(@crossing.points().total()))
     some(:fell) => @falls += 1

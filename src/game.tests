@@ -1,5 +1,5 @@
 import ./gust { Gust }
-import ./players { waiting_on_rope, walk_to_the_end }
+import ./players { practicing, waiting_on_rope, walk_to_the_end }
 
 test "the game waits for the first key, and can be paused" {
   var game = waiting_on_rope(1)
@@ -150,8 +150,10 @@ const gusts_of_seed_7: List<Text> = [
   "right 3, left 3, left 3, right 3",
 ]
 
-test "a seed keeps its winds on each rope, from the board and from the board after a fall" {
+test "a seed keeps its winds on each rope, from the board, after a fall too, and in practice" {
   rope: Rope = each(1..=8)
+  expect first_four_gusts(practicing(rope, seed: 7)) == gusts_of_seed_7[rope - 1]
+
   var game = waiting_on_rope(rope, seed: 7)
   expect first_four_gusts(game) == gusts_of_seed_7[rope - 1]
 
@@ -167,5 +169,24 @@ test "a seed keeps its winds on each rope that's reached from the one before" {
     expect first_four_gusts(game) == expected
     walk_to_the_end(edit game, is_steady: true)
     game.press(:go_on)
+  }
+}
+
+test "the same taps give the same lean in practice, on a first try and on retries" (
+  seed: u64,
+  rope: Rope,
+  taps: List<(Move, u8)>,
+) {
+  var games = [waiting_on_rope(rope, seed), practicing(rope, seed)]
+  for (move, ticks) in taps.first_items(20) {
+    for edit game in games {
+      game.press(:go_on)
+      game.press(:move(move))
+    }
+
+    for _ in 0..ticks % 30 {
+      for edit game in games { game.tick() }
+      expect games[0].crossing.walker == games[1].crossing.walker
+    }
   }
 }

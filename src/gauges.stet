@@ -54,6 +54,10 @@ fn draw_progress(edit frame: Frame, row: Int, game: Game) {
   crossing = game.crossing
   frame.put(1, row, "CROSSING {crossing.level}", strong)
   frame.append("  {crossing.walker.walked / ticks_per_meter}/{crossing.meters()} m", Style {})
+  if game.mode is :practice {
+    put_centered(edit frame, row, " PRACTICE ", Style { color: :cyan, bold: true, reverse: true })
+  }
+
   draw_totals(edit frame, row, game)
 }
 

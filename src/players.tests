@@ -18,6 +18,14 @@ pub fn waiting_on_rope(rope: Rope, seed: u64 = 1) -> Game {
   game
 }
 
+// A game with no bests, in which this rope has just been chosen for practice.
+pub fn practicing(rope: Rope, seed: u64 = 1) -> Game {
+  var game = Game.new(seed)
+  for _ in 1..rope { game.choose(:down) }
+  game.choose(:practice)
+  game
+}
+
 // Returns what the steady player does in this tick, if anything.
 pub fn steady_move(edit player: SteadyPlayer, crossing: Crossing) -> Move? {
   :slide(try player.watch(Sight.of(crossing.walker, crossing.wind.flags())))

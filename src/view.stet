@@ -10,7 +10,7 @@ import ./game { Choice, Command, Game }
 import ./gauges
 import ./gorge
 import ./picture { Look, Picture }
-import ./walker { tick_time, ticks_per_second }
+import ./walker { ticks_per_second }
 
 // On a smaller screen the gauges and the flags can't be read.
 const min_columns = 60
@@ -39,6 +39,7 @@ const board_bindings: List<(Key, Choice)> = [
   (:char('s'), :down),
   (:char(' '), :cross),
   (:enter, :cross),
+  (:char('t'), :practice),
 ]
 
 // This runs again after every key or timer, so it changes the game only inside a handler.
@@ -52,7 +53,10 @@ pub fn show(edit game: Game, look: Look, is_backed_up: Bool) {
 
 fn play(edit game: Game, look: Look, has_room: Bool, is_backed_up: Bool) {
   // **Only the timer moves time.** Each of its beats is worth one tick at most.
-  claim before Game.tick(_) { last ui.every("tick", 40ms) returned true }
+  claim before Game.tick(ticked) {
+    last ui.every("tick", if ticked.mode is :practice { 80ms } else { 40ms }) returned true
+  }
+
   claim Game.tick.calls.size <= 1
   claim if not has_room or is_backed_up { Game.tick never called }
 
@@ -72,7 +76,7 @@ fn play(edit game: Game, look: Look, has_room: Bool, is_backed_up: Bool) {
   if is_pressed_in_either_case(:char('q')) { ui.quit() }
 
   // Beats that were missed aren't made up, since the player couldn't have seen those ticks.
-  if ui.every("tick", tick_time) {
+  if ui.every("tick", game.mode.tick_time) {
     if not has_room { game.pause() } else if not is_backed_up { game.tick() }
   }
 

@@ -2,9 +2,9 @@
 import extra/tui { Frame }
 import ./expert { cross_for }
 import ./gust { Phase, Signal, Strength }
-import ./players { logbook_with, moments_of_play, waiting_on_rope, walk_to_the_end }
+import ./players { logbook_with, moments_of_play, practicing, waiting_on_rope, walk_to_the_end }
 import ./steady { Sight, SteadyPlayer }
-import ./walker { Side, degree }
+import ./walker { Side, degree, tick_time }
 
 const left = "\x1b[D"
 const right = "\x1b[C"
@@ -213,7 +213,7 @@ test "a new board fits the smallest screen, with the first rope selected and the
     "       6     45 m  ├────────────────┤      locked",
     "       7     50 m  ├──────────────────┤    locked",
     "       8     55 m  ├────────────────────┤  locked",
-    "              ↑↓ select   Enter cross   Q quit",
+    "        ↑↓ select   Enter cross   T practice   Q quit",
   ]
 }
 
@@ -288,4 +288,43 @@ test "gold on the eighth rope takes 1485" {
   cross_for(points, edit sitting.game)
   expect heading_of(sitting.play("")) == "ACROSS! {points} points {medal} NEW BEST"
   expect ropes_on(sitting.play(" "))[7] == "> 8 55 m {points} {medal}"
+}
+
+test "T practices a locked rope, and the walker waits to step out" {
+  var sitting = Sitting.new(Game.new(1), (60, 18))
+  screen = sitting.play("{down}\r{each("t", "T")}", 5s).text()
+  expect screen.lines()[0].trim() == "CROSSING 2  0/25 m       PRACTICE         FALLS 0  SCORE 0"
+  expect screen.contains("Press ↑ to step out") and sitting.game.crossing.ticks == 0
+}
+
+test "two meters take 4.8 s in practice and 2.4 s otherwise, with or without a key held" {
+  (start, expected) = each(("t", 4800ms), (" ", 2400ms), ("tb ", 2400ms))
+  held = each("", up, "t")
+  var sitting = Sitting.new(Game.new(1), (60, 18)), took = 0ms
+  sitting.look = :silhouettes
+  _ = sitting.play(start)
+  _ = sitting.play(up, 0ms)
+  while sitting.game.crossing.walker.walked < 60 {
+    _ = sitting.play(held, 20ms)
+    took += 20ms
+    expect sitting.game.is_on_rope()
+  }
+
+  expect took == expected
+}
+
+test "practice is marked throughout, stays on for a retry, and records nothing" {
+  var sitting = Sitting.new(Game.new(1), (60, 18))
+  untouched = sitting.play("").text()
+  sitting.game = practicing(each(1, 8))
+  walk_to_the_end(edit sitting.game, is_steady: false)
+  for keys in ["", "r", "p"] {
+    expect sitting.play(keys).text().lines()[0].contains("PRACTICE")
+  }
+
+  walk_to_the_end(edit sitting.game, is_steady: true)
+  platform = sitting.play("")
+  expect heading_of(platform) == "ACROSS! {sitting.game.crossing.points().total()} points PRACTICE"
+  expect not platform.text().contains("BRAVO") and not platform.text().contains("longer")
+  expect sitting.play(" ").text() == untouched
 }
