@@ -1,4 +1,5 @@
 // The best points on each rope, and what follows from them: medals, open ropes and the score.
+import json { Json }
 import ./crossing { meters_of }
 
 pub const last_rope = 8
@@ -16,6 +17,8 @@ pub fn medal_for(rope: Rope, points: Int) -> Medal {
 
 // A rope that hasn't been crossed has no best.
 pub type Logbook { bests: [u16?; last_rope] }
+
+pub Logbook is Json { is_saved = true }
 
 pub fn Logbook.new() -> Logbook { Logbook { bests: [none; last_rope] } }
 
@@ -36,6 +39,28 @@ pub fn Logbook.record(edit self, rope: Rope, points: u16) -> Bool {
   if @has_reached(rope, points) { return false }
   @bests[rope - 1] = points
   true
+}
+
+// Whether none of the other's bests is missing from this one, or lower in it.
+pub spec fn Logbook.keeps(self, other: Logbook) -> Bool {
+  every rope: Rope {
+    if other.best(rope) is some(theirs) { @best(rope) is some(ours) and ours >= theirs }
+  }
+}
+
+pub fn Logbook.merged(self, other: Logbook) -> Logbook {
+  // **No best is lost, lowered or made up.**
+  claim result.keeps(self) and result.keeps(other)
+  claim every rope: Rope {
+    result.best(rope) == @best(rope) or result.best(rope) == other.best(rope)
+  }
+
+  var both = self
+  for rope in 1..=last_rope {
+    if other.best(rope) is some(points) { _ = both.record(rope, points) }
+  }
+
+  both
 }
 
 pub fn Logbook.is_open(self, rope: Rope) -> Bool { rope == 1 or @best(rope - 1) is not none }
