@@ -1,7 +1,7 @@
 // The message across the sky, when the game is waiting for the player.
 import extra/tui { Frame, Style, display_width }
 import ./game { Game }
-import ./gauges { put_centered }
+import ./gauges { not_saved, put_centered }
 import ./logbook { last_rope, medal_for }
 import ./walker { ticks_per_meter }
 
@@ -37,6 +37,7 @@ fn lines_on_platform(game: Game) -> List<Text> {
     lines.push("*** BRAVO! You have crossed all eight ropes! ***")
   }
 
+  if game.is_unsaved { lines.push(not_saved) }
   lines.push(match game.next_rope() {
     some(_) => "Press Space for a longer, windier rope, B for the board"
     none => "Press Space for the board"

@@ -2,7 +2,7 @@
 import extra/tui { Color, Frame, Style }
 import ./crossing { meters_of }
 import ./game { Game }
-import ./gauges { draw_totals, faint, put_centered, strong }
+import ./gauges { draw_totals, faint, not_saved, put_centered, strong }
 import ./logbook { Logbook, Medal, Rope, last_rope, medal_for }
 
 const heading = "  ROPE  LENGTH                        BEST  MEDAL "
@@ -16,6 +16,9 @@ table medal_color(medal: Medal) -> Color {
 pub fn draw(edit frame: Frame, game: Game) {
   frame.put(1, 0, "TIGHTROPE IN THE WIND", strong)
   draw_totals(edit frame, 0, game)
+  if game.is_unsaved {
+    put_centered(edit frame, 1, not_saved, Style { color: :red, bold: true })
+  }
 
   top = (frame.rows - last_rope) / 2 - 2
   put_centered(edit frame, top, heading, faint)

@@ -28,6 +28,8 @@ pub type Game {
   pub readonly logbook: Logbook,
   // Whether the latest crossing to be finished set a best.
   pub readonly is_new_best: Bool = false,
+  // Whether the logbook has a best that isn't known to be in its file.
+  pub readonly is_unsaved: Bool = false,
   pub readonly falls: Size = 0,
   // How long the fall or the cheering has been going on.
   pub readonly ticks_since_end: Size = 0,
@@ -176,8 +178,23 @@ pub fn Game.tick(edit self) {
   if @mode is :practice { return }
 
   match @crossing.outcome() {
-    some(:across) => @is_new_best = @logbook.record(@rope(), u16(@crossing.points().total()))
+    some(:across) => {
+      @is_new_best = @logbook.record(@rope(), u16(@crossing.points().total()))
+      if @is_new_best { @is_unsaved = true }
+    }
     some(:fell) => @falls += 1
     none => {}
   }
+}
+
+// Whether the last tick reached the far platform, with a best still to save.
+pub fn Game.is_save_due(self) -> Bool {
+  @is_unsaved and @crossing.outcome() == :across and @ticks_since_end == 0
+}
+
+// Takes in what a save found in the file, where another game may have left better scores.
+pub fn Game.note_save(edit self, found: Logbook) {
+  if found.has_reached(@rope(), @crossing.points().total()) { @is_new_best = false }
+  @logbook = @logbook.merged(found)
+  @is_unsaved = false
 }

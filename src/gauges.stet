@@ -17,6 +17,8 @@ const dire_lean = 20 * degree
 // Taps that start 0.8 s before a gust bring the pole there along with it.
 const brace_ticks = 20
 
+pub const not_saved = "NOT SAVED: will try again at the next finish"
+
 pub const faint = Style { dim: true }
 pub const strong = Style { bold: true }
 

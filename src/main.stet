@@ -3,11 +3,14 @@
 // Runs the game on the terminal until the player quits.
 import cli
 import io
+import json
 import screen_io { ScreenIo }
+import settings
 import terminal
 import extra/term_ui as ui
 import ./crossing
 import ./game { Game }
+import ./logbook_file
 import ./output { Backlog, Output, WatchedScreen }
 import ./picture { Look }
 import ./view
@@ -18,7 +21,8 @@ claim never uses crossing.Crossing.tick except [Game.tick]
 
 // Cross a gusty gorge on a tightrope.
 data Options {
-  seed: u64?,  // play the same winds as another game with this seed
+  seed: u64?,          // play the same winds as another game with this seed
+  logbook: cli.File?,  // keep the bests in this file, and not in ~/.tightrope.json
 }
 
 Options is cli.Cli
@@ -27,7 +31,7 @@ Options is cli.Cli
 const time_to_stop = 5s
 
 // Takes over the terminal, runs the view until it ends, and then puts the terminal back.
-fn run_on_screen(edit game: Game) -> ui.Ending {
+fn run_on_screen(edit game: Game, file: Path) -> ui.Ending {
   look: Look = if terminal.palette(:output) is :ansi256 | :true_color {
     :painted
   } else {
@@ -38,7 +42,12 @@ fn run_on_screen(edit game: Game) -> ui.Ending {
   (ending, received) = terminal.full_screen(time_to_stop, screen => with ScreenIo = screen.io() {
     with Output = Backlog.new(), ScreenIo = WatchedScreen {} {
       ui.run(edit game, options, (edit draft, edit provider) => with ui.View = edit provider {
-        view.show(edit draft, look, is_backed_up: Output.is_backed_up())
+        view.show(
+          edit draft,
+          look,
+          is_backed_up: Output.is_backed_up(),
+          save: logbook => logbook_file.save(file, logbook),
+        )
       })
     }
   })
@@ -48,10 +57,20 @@ fn run_on_screen(edit game: Game) -> ui.Ending {
   ending
 }
 
-fn main() -> u8 {
+pub fn main() -> u8 {
   options = cli.read<Options>("tightrope") catch e { return cli.report(e) }
-  var game = Game.new(options.seed else Random.bytes(8).load_le64(0))
-  ending = run_on_screen(edit game) catch e {
+  file = options.logbook?.path()
+    else settings.path("HOME/.tightrope.json")
+    else return io.report(1, "tightrope: HOME isn't set, so name a logbook with --logbook FILE")
+  logbook = logbook_file.load(file) catch e {
+    return match e {
+      io.Error(problem) => io.report(1, "tightrope: can't read the logbook {problem}")
+      json.Error(_) => io.report(1, "tightrope: the logbook {file.display()} is damaged")
+    }
+  }
+
+  var game = Game.new(options.seed else Random.bytes(8).load_le64(0), logbook)
+  ending = run_on_screen(edit game, file) catch e {
     return io.report(1, "tightrope: can't use the terminal: {e}")
   }
 

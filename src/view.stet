@@ -9,6 +9,7 @@ import ./flags
 import ./game { Choice, Command, Game }
 import ./gauges
 import ./gorge
+import ./logbook { Logbook }
 import ./picture { Look, Picture }
 import ./walker { ticks_per_second }
 
@@ -43,15 +44,22 @@ const board_bindings: List<(Key, Choice)> = [
 ]
 
 // This runs again after every key or timer, so it changes the game only inside a handler.
-// `is_backed_up` says that the terminal has yet to take the last frame.
-pub fn show(edit game: Game, look: Look, is_backed_up: Bool) {
+// `is_backed_up` says that the terminal has yet to take the last frame. `save` adds bests to the
+// logbook's file, and returns what that held, or none if it failed.
+pub fn show(edit game: Game, look: Look, is_backed_up: Bool, save: fn(Logbook) -> Logbook?) {
   ui.with_size((columns, rows) => {
     has_room = columns >= min_columns and rows >= min_rows
-    play(edit game, look, has_room, is_backed_up)
+    play(edit game, look, has_room, is_backed_up, save)
   })
 }
 
-fn play(edit game: Game, look: Look, has_room: Bool, is_backed_up: Bool) {
+fn play(
+  edit game: Game,
+  look: Look,
+  has_room: Bool,
+  is_backed_up: Bool,
+  save: fn(Logbook) -> Logbook?,
+) {
   // **Only the timer moves time.** Each of its beats is worth one tick at most.
   claim before Game.tick(ticked) {
     last ui.every("tick", if ticked.mode is :practice { 80ms } else { 40ms }) returned true
@@ -77,7 +85,14 @@ fn play(edit game: Game, look: Look, has_room: Bool, is_backed_up: Bool) {
 
   // Beats that were missed aren't made up, since the player couldn't have seen those ticks.
   if ui.every("tick", game.mode.tick_time) {
-    if not has_room { game.pause() } else if not is_backed_up { game.tick() }
+    if not has_room {
+      game.pause()
+    } else if not is_backed_up {
+      game.tick()
+
+      // The next frame waits for this, so a best that the banner shows is already safe.
+      if game.is_save_due() and save(game.logbook) is some(found) { game.note_save(found) }
+    }
   }
 
   if has_room and game.mode is :board {

@@ -21,7 +21,7 @@ fn Sitting.new(take game: Game = waiting_on_rope(1), size: (Int, Int) = (80, 24)
 
 fn Sitting.render(edit self) -> Frame {
   @session.render((edit provider) => with ui.View = edit provider {
-    show(edit @game, @look, is_backed_up: false)
+    show(edit @game, @look, is_backed_up: false, save: _ => none)
   })
 }
 

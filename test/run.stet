@@ -1,6 +1,7 @@
 // Plays the built program, PROGRAM, on a terminal of its own: holds a key down against the real
 // clock, falls, retries and quits.
 import exec
+import io
 import net
 import settings
 import tasks
@@ -16,11 +17,15 @@ fn wait_for(terminal: net.Conn, edit screen: tui.Pane, text: Str, held: Str = ""
   }
 }
 
-fn main() {
+// The game gets a home folder of its own, so that it doesn't open a real logbook.
+fn main() { io.with_temp_folder(home => play(home)) }
+
+fn play(home: Path) {
   program = settings.program("PROGRAM") else panic("PROGRAM isn't set")
   options = exec.Start {
     input: :terminal,
     output: :terminal,
+    settings: [exec.any_env("HOME", home.display())],
     rows: 24,
     columns: 80,
     input_permit: exec.any_input(),

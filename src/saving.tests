@@ -1,0 +1,156 @@
+// These tests play whole games through the real main, as processes that share a simulated disk.
+import extra/tui
+import server/scenarios { HostProcess, read_file, run_command, set_disk_fault, start_command, wait }
+import ./crossing { Move }
+import ./expert { script_for }
+import ./logbook { Rope }
+import ./main as program
+import ./players { waiting_on_rope }
+
+fn with_machine(files: [(Str, [u8])], scene: fn()) {
+  scenarios.run(program.main, autostart: false, settings: ["HOME=/ann", "NO_COLOR=1"], files, scene)
+}
+
+fn logbook_text(first: Str, second: Str = "null") -> Text {
+  "\{\"bests\":[{first},{second},null,null,null,null,null,null]}"
+}
+
+// `started` is when its timer began, so that keys can be typed between the beats.
+type Running { process: HostProcess, started: MonotonicTime }
+
+fn Running.new(options: Str = "--logbook book") -> Running {
+  started = Clock.monotonic()
+  process = start_command("--seed 7 {options}", has_terminal: true)
+  wait(100ms)
+  Running { process, started }
+}
+
+// Whether the screen has these words, once its padding and the board's drawn ropes are left out.
+fn Running.shows(self, words: Str) -> Bool {
+  var pane = tui.Pane.new(80, 24, 0)
+  _ = pane.push(@process.terminal_output().bytes)
+  pane.frame(0).text().words().filter(word => not word.contains("├")).join(" ").contains(words)
+}
+
+fn Running.press(self, keys: Str) {
+  @process.type_text(keys)
+  wait(100ms)
+}
+
+table key_for(move: Move) -> Str {
+  :slide(:left)  => "a"
+  :slide(:right) => "d"
+  :walk          => "w"
+  :stand         => "s"
+}
+
+// Takes the rope with Space, and plays it to the far platform.
+fn Running.cross(self, rope: Rope, points: Int, start: Str = " ", beat: Duration = 40ms) {
+  wait(Duration.from_ms(60 - (Clock.monotonic() - @started).ms() % 40))
+  @process.type_text("{start}s")
+  for moves in script_for(points, waiting_on_rope(rope, seed: 7).crossing) {
+    @process.type_text(moves.map(move => key_for(move)).join(""))
+    wait(beat)
+  }
+
+  wait(200ms)  // The simulated disk takes 2 ms for each step of a save.
+}
+
+test "a best outlives a game that's killed as its banner shows" with scenarios {
+  set_time_limit(120s)
+  (options, file) = each(("", "/ann/.tightrope.json"), ("--logbook book", "book"))
+  with_machine([("/ann/letter", "")], () => {
+    first = Running.new(options)
+    first.cross(1, 560)
+    expect first.shows("560 points GOLD NEW BEST") and not first.shows("NOT SAVED")
+    first.process.signal(:kill)
+
+    expect Running.new(options).shows("1 20 m 560 GOLD > 2 25 m open 3 30 m locked")
+    expect read_file(file) == logbook_text("560")
+  })
+}
+
+test "two games that share a logbook keep each other's bests" with scenarios {
+  set_time_limit(120s)
+  with_machine([("book", logbook_text("480"))], () => {
+    (first, second) = (Running.new(), Running.new())
+    first.cross(2, 650)
+    second.press("w")
+    second.cross(1, 550)
+    expect second.shows("SCORE 1200")
+
+    third = Running.new()
+    expect third.shows("1 20 m 550 GOLD 2 25 m 650 SILVER > 3 30 m open")
+    expect third.shows("SCORE 1200")
+  })
+}
+
+test "a score that another game has beaten meanwhile is no NEW BEST" with scenarios {
+  set_time_limit(120s)
+  with_machine([], () => {
+    (first, second) = (Running.new(), Running.new())
+    first.cross(1, 560)
+    second.cross(1, 550)
+    expect second.shows("550 points GOLD") and not second.shows("NEW BEST")
+    expect read_file("book") == logbook_text("560")
+  })
+}
+
+test "a damaged or unreadable logbook is named, and left untouched" with scenarios {
+  set_time_limit(120s)
+  with_machine([("book", "hello"), ("shelf/atlas", "")], () => {
+    for file in ["book", "shelf"] {
+      ended = run_command("--logbook {file}")
+      expect ended.exit_code == 1 and ended.stderr.lines().size == 1
+      expect ended.stderr.replace("\"", "").contains("logbook {file}")
+    }
+
+    expect read_file("book") == "hello"
+  })
+}
+
+test "a failed save says so, and the next finish saves both bests" with scenarios {
+  set_time_limit(120s)
+  with_machine([], () => {
+    game = Running.new()
+    set_disk_fault(:full)
+    game.cross(1, 560)
+    expect game.shows("NEW BEST") and game.shows("NOT SAVED")
+
+    set_disk_fault(:ok)
+    wait(1s)
+    expect game.shows("NOT SAVED") and read_file("book") is none
+    game.cross(2, 650)
+    expect not game.shows("NOT SAVED") and read_file("book") == logbook_text("560", "650")
+  })
+}
+
+test "a failed save is tried again even at a finish that sets no best" with scenarios {
+  set_time_limit(120s)
+  (points, start, beat) = each((540, " ", 40ms), (560, "t", 80ms))
+  with_machine([], () => {
+    game = Running.new()
+    set_disk_fault(:full)
+    game.cross(1, 550)
+    game.press("bw")
+    expect game.shows("> 1 20 m 550 GOLD") and game.shows("NOT SAVED")
+
+    set_disk_fault(:ok)
+    game.cross(1, points, start, beat)
+    expect game.shows("ACROSS! {points}") and read_file("book") == logbook_text("550")
+  })
+}
+
+test "a slow save holds back the banner, and finishes even if the terminal is closed"
+    with scenarios {
+  set_time_limit(120s)
+  with_machine([], () => {
+    game = Running.new()
+    set_disk_fault(:slow(500ms))
+    game.cross(1, 560)
+    expect not game.shows("ACROSS")
+
+    game.process.signal(:hup)
+    expect game.process.wait_for_exit(5s) is not none and read_file("book") == logbook_text("560")
+  })
+}
