@@ -11,7 +11,9 @@ const sash = rgb(0xe0313f)
 const trousers = rgb(0x35a7ff)
 const skin = rgb(0xf0b088)
 const hair = rgb(0xd9772b)
-const bamboo = rgb(0xf2d48a)
+
+// The pole passes in front of the flags, so its color is far from all of theirs.
+const steel = rgb(0x87d7ff)
 
 // In meters.
 const pole_half_length = 1.95
@@ -92,7 +94,7 @@ pub fn draw(edit picture: Picture, camera: Camera, game: Game) {
 fn draw_body(edit picture: Picture, pose: Pose, walker: Walker, pole_height: F64) {
   slide = slide_per_notch * F64(walker.pole.offset) / F64(notch)
   pole_end = (slide - pole_half_length, pole_height)
-  pose.limb(edit picture, pole_end, (slide + pole_half_length, pole_height), 0.05, bamboo)
+  pose.limb(edit picture, pole_end, (slide + pole_half_length, pole_height), 0.05, steel)
 
   for side in [-1.0, 1.0] {
     tip = slide + side * pole_half_length

@@ -1,4 +1,5 @@
 import ./crossing
+import ./flags { strength_color }
 import ./picture { Look }
 import ./pixels { black, empty_picture, picture_on_screen, pixels_in, white }
 import ./players { waiting_on_rope, walk_to_the_end }
@@ -95,9 +96,8 @@ test "the pole is drawn on the side that it was slid to" {
   var game = waiting_on_rope(1)
   for _ in 0..3 { game.press(:move(:slide(side))) }
   for _ in 0..15 { game.tick() }
-  from_rope = pixels_in(picture_on_screen(game, (200, 60), :painted), bamboo)
-    .map(((x, _)) => x - 100)
-    .sorted()
+  from_rope =
+    pixels_in(picture_on_screen(game, (200, 60), :painted), steel).map(((x, _)) => x - 100).sorted()
   expect (from_rope[0] + from_rope[from_rope.size - 1]) * side.sign > 10
 }
 
@@ -108,4 +108,10 @@ test "a walker who falls keeps turning the same way" {
   while game.is_on_rope() { game.tick() }
   for _ in 0..5 { game.tick() }
   expect lean_in(picture_on_screen(game, (200, 60), :painted)) * F64(side.sign) > 45.0
+}
+
+test "the pole's color is far from every flag's" {
+  flag = strength_color(each(1..=3))
+  gaps = [Int(steel.red) - flag.red, Int(steel.green) - flag.green, Int(steel.blue) - flag.blue]
+  expect gaps.any(gap => gap.abs() > 100)
 }

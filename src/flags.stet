@@ -10,11 +10,16 @@ const staff = rgb(0xd8d0e0)
 const limp_cloth = rgb(0xa89cc0)
 const streak = rgb(0xb8c4e8)
 
-// In meters. A flag flies one band for each unit of strength.
+// In meters. A flag is a pennant, which is longer by a band for each unit of strength.
 const flag_spacing = 5
-const line_offset = 1.9
-const staff_height = 0.75
-const band_length = 0.3
+const line_offset = 2.5
+const staff_height = 1.15
+const flag_height = 0.56
+const base_length = 0.5
+const band_length = 0.25
+
+// In pixels to a meter. A pennant that's any smaller doesn't point, so none is drawn smaller.
+const least_flag_scale = 7.0
 
 pub table strength_color(strength: Strength) -> Rgb {
   1 => rgb(0x5fe88a)
@@ -42,7 +47,8 @@ pub fn draw(edit picture: Picture, camera: Camera, crossing: Crossing, seconds: 
       ahead = last - F64(pair * flag_spacing)
 
       // Farther off than this, the flags would run together.
-      if -2.0 < ahead < 16.0 {
+      farthest = if camera.scale(ahead) < least_flag_scale { 8.0 } else { 16.0 }
+      if -2.0 < ahead < farthest {
         draw_flag(edit picture, camera, right, ahead, signal, seconds + F64(pair))
       }
     }
@@ -60,31 +66,43 @@ fn draw_flag(
   seconds: F64,
 ) {
   scale = camera.scale(ahead)
-  top = camera.project(right, staff_height, ahead)
-  picture.stroke(camera.project(right, 0.0, ahead), top, 0.025 * scale, staff)
+  foot = pixel_center(camera.project(right, 0.0, ahead))
+  top = pixel_center(camera.project(right, staff_height, ahead))
+  picture.stroke(foot, top, 0.025 * scale, staff)
   shown = signal else {
     hem = Point { x: top.x + 0.04 * scale * (2.0 * seconds).sin(), y: top.y + 0.35 * scale }
     return picture.stroke(top, hem, 0.08 * scale, limp_cloth)
   }
 
-  sag = if shown.phase is :easing { 0.6 } else { 0.0 }
-  flutter = if shown.phase is :blowing { 16.0 } else { 9.0 }
-  color = strength_color(shown.strength)
-  var from = top
-  for band in 1..=shown.strength {
-    reach = band_length * F64(band) * scale
-    to = Point {
-      x: top.x + F64(shown.side.sign) * reach,
-      y: top.y + sag * reach + 0.06 * scale * (flutter * seconds - 1.5 * F64(band)).sin(),
-    }
+  draw_pennant(edit picture, top, max(scale, least_flag_scale), shown, seconds)
+}
 
-    picture.stroke(
-      from,
-      to,
-      (0.16 - 0.1 * F64(band - 1) / F64(shown.strength)) * scale,
-      if band % 2 == 1 { color } else { color.mix(rgb(0xffffff), 0.6) },
-    )
-    from = to
+// A shape of a few pixels blurs unless it's lined up with them.
+fn pixel_center(point: Point) -> Point {
+  Point { x: point.x.floor() + 0.5, y: point.y.floor() + 0.5 }
+}
+
+// A triangle, with the middle of its base at `hoist` and its tip downwind.
+fn draw_pennant(edit picture: Picture, hoist: Point, scale: F64, signal: Signal, seconds: F64) {
+  sag = if signal.phase is :easing { 0.6 } else { 0.0 }
+  flutter = if signal.phase is :blowing { 16.0 } else { 9.0 }
+  length = (base_length + band_length * F64(signal.strength)) * scale
+  height = flag_height * scale
+  low = Point { x: hoist.x - length, y: hoist.y - height }
+  high = Point { x: hoist.x + length, y: hoist.y + height + sag * length }
+  bright = strength_color(signal.strength)
+  for band in 0..signal.strength {
+    color = if band % 2 == 0 { bright } else { bright.mix(rgb(0xffffff), 0.6) }
+    picture.fill(low, high, color, point => {
+      along = F64(signal.side.sign) * (point.x - hoist.x) / length
+      if (along * F64(signal.strength)).floor() != F64(band) { return 0.0 }
+      ripple = 0.06 * scale * (flutter * seconds - 4.0 * along).sin()
+      middle = hoist.y + along * (sag * length + ripple)
+
+      // Any thinner than a pixel, the tip could slip between two rows and leave a blunt end.
+      thickness = max((1.0 - along) * height, 1.0)
+      thickness / 2.0 + 0.5 - (point.y - middle).abs()
+    })
   }
 }
 

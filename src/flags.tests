@@ -119,3 +119,18 @@ test "the streaks come from upwind, and don't pass the walker before the gust do
   streaks = pixels_where(picture, color => color != black)
   expect streaks.size > 0 and streaks.all(((x, _)) => (x - 40) * side.sign <= 1)
 }
+
+test "on the smallest screen, every flag tapers from three pixels or more to a point" {
+  (side, phase) = (each(Side.all), each(gust.Phase.coming(50), :blowing, :easing))
+  signal = Signal { side, strength: each(1..=3), phase }
+  ahead = each(0.0, 2.5, 7.9)
+  for tick in 0..25 {
+    var picture = empty_picture((60, 18), :silhouettes)
+    draw_flag(edit picture, Camera.new(picture), 0.0, ahead, signal, F64(tick) / 25.0)
+    cloth = pixels_in(picture, white)
+    heights = List
+      .filled_by(20, out => cloth.count(((x, _)) => x == 30 + side.sign * (out + 1)))
+      .filter(height => height > 0)
+    expect heights.size >= 4 and heights[0] >= 3 and heights.last() == 1
+  }
+}
