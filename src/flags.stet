@@ -39,7 +39,7 @@ pub fn draw(edit picture: Picture, camera: Camera, crossing: Crossing, seconds: 
   // The last pair stands behind the far platform, so some are in view right to the end.
   last = meters_ahead(crossing) + 2.5
   for right in [-line_offset, line_offset] {
-    if picture.look is :painted {
+    if picture.look is not :silhouettes {
       picture.stroke(camera.project(right, 0.0, -2.0), camera.project(right, 0.0, last), 0.0, line)
     }
 
@@ -54,7 +54,9 @@ pub fn draw(edit picture: Picture, camera: Camera, crossing: Crossing, seconds: 
     }
   }
 
-  if signal is some(gust) and picture.look is :painted { draw_streaks(edit picture, gust, seconds) }
+  if signal is some(gust) and picture.look is not :silhouettes {
+    draw_streaks(edit picture, gust, seconds)
+  }
 }
 
 fn draw_flag(

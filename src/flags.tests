@@ -60,7 +60,7 @@ fn is_near(a: Rgb, b: Rgb) -> Bool {
 fn cloth_of(game: Game, size: (Int, Int), look: Look, strength: Strength) -> List<(Int, Int)> {
   var picture = empty_picture(size, look)
   draw_as_of(game, edit picture)
-  bright = if look is :painted { strength_color(strength) } else { white }
+  bright = if look is :silhouettes { white } else { strength_color(strength) }
   pixels_where(picture, color => is_near(color, bright) or is_near(color, bright.mix(white, 0.6)))
 }
 

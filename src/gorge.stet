@@ -2,7 +2,7 @@
 // laid in flat bands, which a terminal is sent in far fewer bytes than a fine texture.
 import ./camera { Camera, setback }
 import ./crossing { Crossing }
-import ./picture { Picture, Point, Rgb, rgb }
+import ./picture { Look, Picture, Point, Rgb, rgb }
 import ./walker { ticks_per_meter }
 
 const high_sky = rgb(0x4a4a94)
@@ -19,6 +19,23 @@ const planks = rgb(0xc08a50)
 const timber = rgb(0x7c4c2c)
 const rope = rgb(0xd8b880)
 
+// Of 256 colors, the nearest to any dark and muted one is a gray. So a poster's pines and rocks are
+// picked from among the 256. The rocks run from the sunlit rim down into the shadows.
+const poster_pine = rgb(0x005f5f)
+
+const poster_rocks = [
+  rgb(0xaf5f5f),
+  rgb(0x875f5f),
+  rgb(0x87005f),
+  rgb(0x5f005f),
+  rgb(0x87005f),
+  rgb(0x5f005f),
+  rgb(0x5f0087),
+  rgb(0x5f005f),
+  rgb(0x000087),
+  rgb(0x00005f),
+]
+
 pub fn meters_behind(crossing: Crossing) -> F64 {
   F64(crossing.walker.walked) / F64(ticks_per_meter)
 }
@@ -29,7 +46,7 @@ pub fn draw(edit picture: Picture, camera: Camera, crossing: Crossing) {
   ahead = meters_ahead(crossing)
 
   // As silhouettes, the land would swallow the walker.
-  if picture.look is :painted {
+  if picture.look is not :silhouettes {
     draw_sky(edit picture, camera)
     draw_cliff(edit picture, camera, ahead + 2.5)
     draw_pines(edit picture, camera, ahead + 5.0)
@@ -79,16 +96,17 @@ fn draw_cliff(edit picture: Picture, camera: Camera, ahead: F64) {
     (fold, bank) = (0.6 * ridge(0.6 * across), 6.3 + 0.5 * ridge(0.35 * across + 4.0))
     for y in grass_top.to_int_clamped(0, picture.height)..picture.height {
       depth = (F64(y) - edge) / scale
-      picture.set(x, y, cliff_color(depth, fold, bank))
+      picture.set(x, y, cliff_color(picture.look, depth, fold, bank))
     }
   }
 }
 
 // `fold` bends the layers of rock, and `bank` is the depth of the river.
-fn cliff_color(depth: F64, fold: F64, bank: F64) -> Rgb {
+fn cliff_color(look: Look, depth: F64, fold: F64, bank: F64) -> Rgb {
   if depth < 0.15 + 0.2 * fold { return grass }
   if bank < depth < bank + 0.7 { return river }
   layer = (1.3 * (depth + fold + 1.0)).to_int_clamped(0, 100)
+  if look is :poster { return poster_rocks[min(layer, poster_rocks.size - 1)] }
   rocks[layer % rocks.size].mix(depths, (F64(layer - 1) / 8.0).clamp(0.0, 1.0))
 }
 
@@ -102,7 +120,7 @@ fn draw_pines(edit picture: Picture, camera: Camera, ahead: F64) {
     picture.fill(
       Point { x: tip.x - spread, y: tip.y },
       Point { x: tip.x + spread, y: foot.y },
-      pine,
+      if picture.look is :poster { poster_pine } else { pine },
       point => min(0.3 * (point.y - tip.y) - (point.x - tip.x).abs(), foot.y - point.y) + 0.5,
     )
   }

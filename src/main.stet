@@ -32,10 +32,10 @@ const time_to_stop = 5s
 
 // Takes over the terminal, runs the view until it ends, and then puts the terminal back.
 fn run_on_screen(edit game: Game, file: Path) -> ui.Ending {
-  look: Look = if terminal.palette(:output) is :ansi256 | :true_color {
-    :painted
-  } else {
-    :silhouettes
+  look: Look = match terminal.palette(:output) {
+    :true_color => :painted
+    :ansi256 => :poster
+    :ansi16 | :no_color | :plain => :silhouettes
   }
 
   options = ui.Options { uses_mouse: false }

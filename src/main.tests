@@ -158,3 +158,33 @@ test "--seed chooses the wind that's played" {
   expect rows_shown(1).last() is some(row)
     and row.contains(if wind.gust?.side == :left { "< GUST" } else { "> GUST" })
 }
+
+// The red, green and blue, from 0 to 5, of each of these rows' first cells. It's none for a gray.
+fn colors_down_left_edge(from: Size, until: Size) -> List<(Int, Int, Int)?> {
+  var pane = tui.Pane.new(80, 24, 0)
+  frames = Stdout.out.utf8_lossy()
+  for frame in frames.split_text(end_of_frame) {
+    _ = pane.push("{frame}{end_of_frame}".bytes)
+    if pane.frame(0).text().contains("LEAN") { break }
+  }
+
+  pane.frame(0).runs()[from..until].map(runs => {
+    :numbered(number) = runs[0].style.background else panic("it isn't one of the 256 colors")
+    cube = Int(number) - 16
+    (red, green, blue) = (cube / 36, cube / 6 % 6, cube % 6)
+    if 0 <= cube < 216 and not (red == green == blue) { some((red, green, blue)) } else { none }
+  })
+}
+
+test "with 256 colors, the gorge has no gray, and goes from a warm rim down to deep blue" {
+  run_as_written()
+  Env.vars["TERM"] = "xterm-256color"
+  Stdin.after(50ms, each(" ", "ssssssst"))
+  Stdin.after(200ms, "q")
+  expect main() == 0
+
+  cliff = colors_down_left_edge(7, 21)
+  expect not cliff.has(none) and Set.of(cliff).size >= 5
+  expect cliff[..4].any(color => color is some((red, _, blue)) and red > blue)
+  expect cliff[10..].has(some((0, 0, 1)))
+}

@@ -26,8 +26,9 @@ pub fn Rgb.color(self) -> Color { :rgb(@red, @green, @blue) }
 // In pixels from the top left.
 pub data Point { x: F64, y: F64 }
 
-// Silhouettes are for a terminal with few colors or none. They show only where shapes were drawn.
-pub type Look = painted | silhouettes
+// A poster is painted too, but for a terminal with 256 colors. Silhouettes are for one with fewer,
+// or none. They show only where shapes were drawn.
+pub type Look = painted | poster | silhouettes
 
 const blank = rgb(0x000000)
 const ink = rgb(0xffffff)
@@ -54,7 +55,7 @@ pub fn Picture.fill(edit self, low: Point, high: Point, color: Rgb, coverage: fn
     for x in (low.x - 1.0).to_int_clamped(0, @width)..(high.x + 2.0).to_int_clamped(0, @width) {
       amount = coverage(Point { x: F64(x) + 0.5, y: F64(y) + 0.5 }).clamp(0.0, 1.0)
       match @look {
-        :painted => if amount > 0.0 { @set(x, y, @at(x, y).mix(color, amount)) }
+        :painted | :poster => if amount > 0.0 { @set(x, y, @at(x, y).mix(color, amount)) }
         :silhouettes => if amount >= 0.5 { @set(x, y, ink) }
       }
     }
@@ -104,7 +105,7 @@ pub fn Picture.show(self, edit frame: Frame, first_row: Int) {
     for column in 0..@width {
       (top, bottom) = (@at(column, 2 * row), @at(column, 2 * row + 1))
       (glyph, style) = match @look {
-        :painted => ("▀", Style { color: top.color(), background: bottom.color() })
+        :painted | :poster => ("▀", Style { color: top.color(), background: bottom.color() })
         :silhouettes => (silhouette_glyph(top == ink, bottom == ink), Style {})
       }
 

@@ -46,7 +46,7 @@ pub fn picture_on_screen(game: Game, size: (Int, Int), look: Look) -> Picture {
     for run in runs {
       for glyph in run.text.chars {
         (top, bottom) = match look {
-          :painted => (rgb_of(run.style.color), rgb_of(run.style.background))
+          :painted | :poster => (rgb_of(run.style.color), rgb_of(run.style.background))
           :silhouettes => (
             if glyph is '█' | '▀' { white } else { black },
             if glyph is '█' | '▄' { white } else { black },
