@@ -38,6 +38,10 @@ pub type Game {
   claim if @mode is :board { @is_paused and @crossing.is_at_start() }
   // **A locked rope can't be crossed for points.**
   claim if @mode is :full_speed { @logbook.is_open(@crossing.level) }
+  // **A finish at full speed always counts,** and so opens the next rope.
+  claim if @mode is :full_speed and @crossing.outcome() == :across {
+    @logbook.best(@crossing.level) is some(best) and best >= @crossing.points().total()
+  }
 
 pub fn Game.new(seed: u64, logbook: Logbook = Logbook.new()) -> Game {
   rope = logbook.highest_open()
@@ -174,12 +178,13 @@ pub fn Game.tick(edit self) {
     return
   }
 
+  rope = @rope()
   @crossing.tick()
   if @mode is :practice { return }
 
   match @crossing.outcome() {
     some(:across) => {
-      @is_new_best = @logbook.record(@rope(), u16(@crossing.points().total()))
+      @is_new_best = @logbook.record(rope, u16(@crossing.points().total()))
       if @is_new_best { @is_unsaved = true }
     }
     some(:fell) => @falls += 1
