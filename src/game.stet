@@ -42,6 +42,12 @@ pub type Game {
   claim if @mode is :full_speed and @crossing.outcome() == :across {
     @logbook.best(@crossing.level) is some(best) and best >= @crossing.points().total()
   }
+  claim if @crossing.outcome() is none { @ticks_since_end == 0 }
+  // **No best is lost or lowered,** and only a tick or a save changes any.
+  claim every method { @logbook.keeps(old @logbook) }
+  claim every method except [tick, note_save] { @logbook == old @logbook and @falls == old @falls }
+  // **One speed from start to end.** Practice can't turn into a real crossing along the way.
+  claim every method { @mode == old @mode or @crossing.is_at_start() }
 
 pub fn Game.new(seed: u64, logbook: Logbook = Logbook.new()) -> Game {
   rope = logbook.highest_open()
@@ -172,6 +178,24 @@ pub fn Game.tick(edit self) {
     @crossing.walker == (old @crossing.walker).after_tick((old @crossing.wind).push())
   }
 
+  // **Only a finish at full speed sets a best,** on its own rope and for its own points.
+  claim every other: Rope {
+    if @logbook.best(other) != (old @logbook).best(other) {
+      old @mode is :full_speed
+        and (old self).is_on_rope()
+        and @crossing.outcome() == :across
+        and other == @crossing.level
+        and @logbook.best(other) is some(best)
+        and best == @crossing.points().total()
+    }
+  }
+
+  claim @mode == old @mode
+  claim if @mode is :practice { @falls == old @falls }
+
+  // A new best is saved in the very tick that sets it.
+  claim if @logbook != old @logbook { @is_save_due() }
+
   if @is_paused { return }
   if not @is_on_rope() {
     @ticks_since_end += 1
@@ -199,6 +223,8 @@ pub fn Game.is_save_due(self) -> Bool {
 
 // Takes in what a save found in the file, where another game may have left better scores.
 pub fn Game.note_save(edit self, found: Logbook) {
+  claim @logbook == (old @logbook).merged(found) and identical(@crossing, old @crossing)
+
   if found.has_reached(@rope(), @crossing.points().total()) { @is_new_best = false }
   @logbook = @logbook.merged(found)
   @is_unsaved = false
