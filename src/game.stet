@@ -69,6 +69,9 @@ pub fn Game.pause(edit self) {
 pub fn Game.choose(edit self, choice: Choice) {
   claim if old @mode is :board { @crossing.is_at_start() } else { identical(self, old self) }
 
+  // The rope that's taken has the same wind, whether it's for practice or not.
+  claim if choice is :cross | :practice { @is_in_step_with(old self) }
+
   if @mode is not :board { return }
   match choice {
     :up => if @rope() > 1 { @select(@rope() - 1) }
@@ -228,4 +231,33 @@ pub fn Game.note_save(edit self, found: Logbook) {
   if found.has_reached(@rope(), @crossing.points().total()) { @is_new_best = false }
   @logbook = @logbook.merged(found)
   @is_unsaved = false
+}
+
+// **Practice differs only in speed.** If a real crossing and a practice are in step, any key leaves
+// them so, as does a tick (which is no key), until the player leaves or goes on from the platform.
+pub fn practice_keeps_in_step(real: Game, practice: Game, key: Command?) -> ProofOnly<Bool> {
+  proved require practice.is_practice_of(real)
+  claim result
+
+  var fast = real, slow = practice
+  if key is some(command) {
+    fast.press(command)
+    slow.press(command)
+  } else {
+    fast.tick()
+    slow.tick()
+  }
+
+  is_leaving = key is some(:leave) or (key is some(:go_on) and real.crossing.outcome() == :across)
+  proof_only(slow.is_practice_of(fast) or (is_leaving and slow.mode is :board))
+}
+
+pub spec fn Game.is_practice_of(self, real: Game) -> Bool {
+  @mode is :practice and real.mode is :full_speed and @is_in_step_with(real)
+}
+
+spec fn Game.is_in_step_with(self, other: Game) -> Bool {
+  identical(@crossing, other.crossing)
+    and @is_paused == other.is_paused
+    and @wind_seed == other.wind_seed
 }
