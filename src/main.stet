@@ -19,6 +19,10 @@ import ./view
 claim never uses Game.tick except [view.play]
 claim never uses crossing.Crossing.tick except [Game.tick]
 
+// The logbook has one way out, and other games' bests have one way in.
+claim never uses files except [files.read, logbook_file.save]
+claim never uses Game.note_save except [view.play]
+
 // Cross a gusty gorge on a tightrope.
 data Options {
   seed: u64?,          // play the same winds as another game with this seed
