@@ -19,9 +19,10 @@ const planks = rgb(0xc08a50)
 const timber = rgb(0x7c4c2c)
 const rope = rgb(0xd8b880)
 
-// Of 256 colors, the nearest to any dark and muted one is a gray. So a poster's pines and rocks are
-// picked from among the 256. The rocks run from the sunlit rim down into the shadows.
+// Of 256 colors, the nearest to any dark and muted one is a gray. So a poster's land has colors of
+// its own, from among the 256. The rocks run from the sunlit rim down into the shadows.
 const poster_pine = rgb(0x005f5f)
+const poster_grass = rgb(0x005f00)  // Any lighter, and green flags would be lost against it.
 
 const poster_rocks = [
   rgb(0xaf5f5f),
@@ -103,7 +104,10 @@ fn draw_cliff(edit picture: Picture, camera: Camera, ahead: F64) {
 
 // `fold` bends the layers of rock, and `bank` is the depth of the river.
 fn cliff_color(look: Look, depth: F64, fold: F64, bank: F64) -> Rgb {
-  if depth < 0.15 + 0.2 * fold { return grass }
+  if depth < 0.15 + 0.2 * fold {
+    return if look is :poster { poster_grass } else { grass }
+  }
+
   if bank < depth < bank + 0.7 { return river }
   layer = (1.3 * (depth + fold + 1.0)).to_int_clamped(0, 100)
   if look is :poster { return poster_rocks[min(layer, poster_rocks.size - 1)] }

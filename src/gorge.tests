@@ -1,3 +1,4 @@
+import ./flags { strength_color }
 import ./pixels { pixels_in }
 import ./players { waiting_on_rope, walk_to_the_end }
 
@@ -14,4 +15,11 @@ test "the walker starts high over the river, and ends on the far platform" {
   expect meters_ahead(start) == 20.0 and meters_ahead(game.crossing) == 0.0
   expect pixels_of(river, start) > 0 and pixels_of(river, game.crossing) == 0
   expect pixels_of(planks, game.crossing) > pixels_of(planks, start)
+}
+
+test "with 256 colors, a green flag is twice as green as any of the land behind it" {
+  for tenths in -10..100 {
+    land = cliff_color(:poster, F64(tenths) / 10.0, 0.0, 6.3)
+    expect strength_color(1).green > 2 * Int(land.green)
+  }
 }
