@@ -328,3 +328,16 @@ test "practice is marked throughout, stays on for a retry, and records nothing" 
   expect not platform.text().contains("BRAVO") and not platform.text().contains("longer")
   expect sitting.play(" ").text() == untouched
 }
+
+test "with seed 7, the third rope's first gust says BRACE at 0.8 s and not at 0.9 s" {
+  var sitting = Sitting.new(each(waiting_on_rope(3, seed: 7), practicing(3, seed: 7)), (60, 18))
+  var rows = List<Text>()
+  sitting.look = :silhouettes
+  for _ in 0..110 {
+    rows.push(sitting.play(down, sitting.game.mode.tick_time).text().lines()[1].trim())
+  }
+
+  rows.dedup()
+  expect rows.find("< GUST 1 in 0.9 s <") is some(at)
+    and rows[at + 1] == "< GUST 1 in 0.8 s <  BRACE →"
+}
