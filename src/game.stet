@@ -36,8 +36,10 @@ pub type Game {
 }
   claim @crossing.level <= 8
   claim if @mode is :board { @is_paused and @crossing.is_at_start() }
-  // **A locked rope can't be crossed for points.**
-  claim if @mode is :full_speed { @logbook.is_open(@crossing.level) }
+  // **A locked rope can't be crossed for points.** The rope before it has to have a best.
+  claim if @mode is :full_speed and @crossing.level > 1 {
+    @logbook.best(@crossing.level - 1) is not none
+  }
   // **A finish at full speed always counts,** and so opens the next rope.
   claim if @mode is :full_speed and @crossing.outcome() == :across {
     @logbook.best(@crossing.level) is some(best) and best >= @crossing.points().total()
