@@ -41,25 +41,22 @@
 - A frame counts as seen once it has been written, so a frozen terminal stops the game only when the
   buffers on the way to it are full. Locally that's a frame or two with scenery, and a second or more
   with silhouettes. A network's buffers may hold a whole fall.
-- The game opens on the board. Rope 1 is open, and crossing a rope opens the next. Any rope can be
-  practiced. B returns to the board unless the walker is under way.
 - After a start from the board, the walker waits for a key. A retry or the next rope starts at once,
-  with three seconds of calm. Going on from the eighth rope, or from a practiced one, leads to the
-  board.
+  with three seconds of calm.
 - A retry starts the same rope from its beginning, at the same speed and in a new wind, and costs no
   points. A wind depends only on the sitting's seed, the rope and which try at it this is. A start
   from the board is a first try.
 - The first rope is 20 m and each adds 5 m. On the eighth, every gust has a strength of 3.
-- A crossing earns bronze, silver from 24 points a meter, and gold from 27. The banner names that
-  crossing's medal, and the board names the best's. SCORE is the sum of the bests, and FALLS counts
-  this sitting's falls at full speed.
+- The banner names that crossing's medal, and the board names the best's. NEW BEST is for a first or
+  a strictly higher score. FALLS counts this sitting's falls at full speed.
 - Practice counts in game time, so the countdown's 2.0 s take four seconds. Its banner gives the
   points, but no medal.
 - The wind row says BRACE from 0.8 s on the countdown until the gust blows, and RELEASE while it eases.
 - After a fall the needle stops at the end of the gauge, and the number still gives the true lean.
-- A save fails if the logbook has been damaged since the start, or if another game holds it for two
-  seconds. NOT SAVED shows on the far platform and on the board until a save works. Quitting doesn't
-  try again.
+- A save fails if the logbook's folder is missing, if the logbook has been damaged since the start, or
+  if another game holds it for two seconds. NOT SAVED shows on the far platform and on the board
+  until a save works. Quitting doesn't try again.
+- An empty file counts as a damaged logbook. With no HOME and no `--logbook`, the game exits with 1.
 - The pace score drops any part of a second from the time, so 39.9 s is one second under a par of 40.
 - A lean of 30° on the very last step is a fall.
 - Any key that plays also ends a pause. A screen that's too small pauses the game, and no key plays

@@ -4,33 +4,51 @@ Cross a gusty gorge by shifting a heavy balancing pole that always answers a mom
 
     stet build
     tmp/main
-    tmp/main --seed 7    # the same winds each time
+    tmp/main --seed 7          # the same winds each time
+    tmp/main --logbook FILE    # keep the bests there, and not in ~/.tightrope.json
 
 It needs a terminal of at least 60 by 18. With 256 colors or more you get the scenery, and with
 fewer, or with NO_COLOR, silhouettes.
 
-| Key | What it does |
+The game opens on a board of eight ropes. The first is open, and crossing a rope opens the next.
+Any rope can be practiced, in the same winds at half speed, and practice records nothing.
+
+| On the board | What it does |
+|-|-|
+| ↑ ↓ or W S | Select a rope |
+| Enter or Space | Take it, if it's open |
+| T | Practice it |
+
+| On the rope | What it does |
 |-|-|
 | ← → or A D | Slide the pole a notch. It stays where you put it |
 | ↑ or W | Step forward, and keep stepping |
 | ↓ or S | Stand still, once this step is done |
-| R, Space or Enter | Retry after a fall, or go on to the next rope |
+| R, Space or Enter | Retry after a fall, or go on from the far platform |
+| B | Return to the board, unless you're under way |
 | P, Q | Pause, quit |
 
 You fall at 30°. Slide the pole away from your lean, early and gently, and bring it back before
 you're upright. Walking wobbles you, and standing tires your arms, which slows the pole.
 
 The flags lift two seconds before a gust and point the way it will push. They fly one band for each
-unit of strength, and each takes one notch of the pole, into the wind, to balance. They sag when
-it's about to die away, which is the time to bring the pole back.
+unit of strength, and each takes one notch of the pole, into the wind, to balance. Wait to tap until
+the wind row says BRACE, with 0.8 s to go. When the gust is about to die away, the flags sag and the
+row says RELEASE, which is the time to bring the pole back. Don't set off in a gust of 3.
 
 A finished crossing scores 10 a meter, 10 more for each meter walked within 5° of upright, and 10
-for each second under a par of two seconds a meter.
+for each second under a par of two seconds a meter. It earns bronze, silver from 24 points a meter,
+and gold from 27. SCORE is the sum of your bests.
+
+A best is saved in the logbook as you reach the platform, and several games can share one logbook.
+If a save fails, the game says NOT SAVED, and tries again at the next finish. If the logbook is
+damaged or unreadable at the start, the game names it, leaves it alone and exits with 1.
 
 ## What's proved
 - **Keys take no time.** No key moves the walker, the pole, the wind or the clock while you're on the
-  rope. Only the timer does, by at most one tick for each of its 40 ms beats, and never while the
-  terminal is known to be backed up. While the screen is too small, nothing in the crossing changes.
+  rope, though B can abandon a paused crossing. Only the timer does, by at most one tick for each of
+  its 40 ms beats (80 ms in practice), and never while the terminal is known to be backed up. While
+  the screen is too small, nothing in the crossing changes.
 - **Fair warning.** Whenever the wind pushes you, the flag signal has given that direction, and at
   least that strength, for the last two seconds. A gust does reach the strength that was signaled,
   and no warning, blow or lull is cut short by the next gust.
@@ -41,11 +59,22 @@ for each second under a par of two seconds a meter.
   a lean of 0.001° or more grows.
 - **The true lean.** Each picture's body is given your lean as its angle while you're on the rope,
   and its flags and wind row are given the wind's own signal. The number for the lean gauge is within
-  0.1° of the true lean, and its needle's cell is the nearest. These proofs stop at the values that
-  the drawing is given. The pixels, the text, and that each frame is of the latest tick are only
-  tested.
-- **Retrying.** After a fall, the retry command starts the same rope again, and after a finish, a
-  longer one. Either way you start upright and in calm air.
+  0.1° of the true lean, and its needle's cell is the nearest, which in a fall is the gauge's end.
+  These proofs stop at the values that the drawing is given. The pixels, the text, and that each
+  frame is of the latest tick are only tested.
+- **Retrying.** After a fall, the retry command starts the same rope again at the same speed. After
+  a finish it starts the next, longer rope, or from the eighth or from practice, returns to the
+  board. You always start upright and in calm air.
+- **Honest bests.** A best comes only from the tick that finishes a crossing at full speed, for that
+  rope and those points, or from what a save finds in the logbook. Every such finish counts. No
+  crossing changes speed along the way, and a rope after the first can be taken at full speed only
+  if the one before has a best. Silver takes exactly 24 points a meter, and gold 27.
+- **Bests are kept.** A game never loses or lowers a best that it holds. The text that's made for a
+  save has the higher of the game's best and the file's on every rope, and nothing else in the
+  program writes a file. Getting that text safely onto the disk is only tested.
+- **Practice differs only in speed.** A rope from the board starts the same either way, and the same
+  keys between the same ticks keep the walker and the wind the same, through falls and retries too.
+  Practice adds no best and no fall.
 
 ## What's checked as it runs
 Each gust is rehearsed before it's used, with the game's own physics, by a steady walker who reacts
@@ -62,12 +91,16 @@ and that it has to end settled, are only tested.
   ones, and can do so by reading only the screen.
 - That no stops and starts fell it, as long as it doesn't set off during a gust of 3. A search looks
   for the worst timing, and finds no fall. **It does find one for a walker who keeps setting off at
-  the worst moments in gusts of 3.** By chance that's very rare (see NOTES.md).
+  the worst moments in gusts of 3.** By chance that's very rare.
 - Everything that's drawn. The body's angle and the flags are checked in whole frames, with color and
   without. So are the lean gauge and the wind row, without color.
+- The board, the banners, BRACE and RELEASE, that the flags point, and the gorge's 256 colors.
+- Saving, on a simulated disk: that a best is saved before its banner shows, that a kill, a power cut
+  or a failing disk leaves the old logbook or the new one, and that games which save at once keep
+  each other's bests. So are NOT SAVED, and refusing a damaged logbook.
 - The feel: how fast you topple, the wobble, tired arms, windier ropes and the score, and that the
   wind never stalls.
-- That a seed gives the same winds each time.
+- That a seed gives the same winds each time, however a rope is reached.
 - That the game notices a terminal that has stopped taking output, and so sends it every lean. **It
   can't notice frames that wait in a buffer on the way**, as over SSH (see NOTES.md).
 - Which key does what, and that the timer keeps to the real clock while a key is held.
@@ -78,6 +111,7 @@ and that it has to end settled, are only tested.
 | walker, gust | The physics, and one gust with its flag signal |
 | steady, wind | The rehearsals, and the choice of gusts |
 | crossing, game | One rope, and a whole sitting |
+| logbook, logbook_file | The bests and medals, and the file that keeps them |
 | picture, camera, gorge, flags, figure | The picture |
-| gauges, banner | The text around it and over it |
+| gauges, banner, board | The text around it and over it, and the board |
 | view, output, main | The keys, the timer and the terminal |
