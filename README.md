@@ -70,8 +70,9 @@ damaged or unreadable at the start, the game names it, leaves it alone and exits
   crossing changes speed along the way, and a rope after the first can be taken at full speed only
   if the one before has a best. Silver takes exactly 24 points a meter, and gold 27.
 - **Bests are kept.** A game never loses or lowers a best that it holds. The text that's made for a
-  save has the higher of the game's best and the file's on every rope, and nothing else in the
-  program writes a file. Getting that text safely onto the disk is only tested.
+  save has the higher of the game's best and the file's on every rope, if a game wrote that file.
+  Nothing but a save writes a file. Passing the bests between the game and a save, and getting that
+  text safely onto the disk, are only tested.
 - **Practice differs only in speed.** A rope from the board starts the same either way, and the same
   keys between the same ticks keep the walker and the wind the same, through falls and retries too.
   Practice adds no best and no fall.

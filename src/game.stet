@@ -47,7 +47,8 @@ pub type Game {
   claim if @crossing.outcome() is none { @ticks_since_end == 0 }
   // **No best is lost or lowered,** and only a tick or a save changes any.
   claim every method { @logbook.keeps(old @logbook) }
-  claim every method except [tick, note_save] { @logbook == old @logbook and @falls == old @falls }
+  claim every method except [tick, note_save] { @logbook == old @logbook }
+  claim every method except [tick] { @falls == old @falls }
   // **One speed from start to end.** Practice can't turn into a real crossing along the way.
   claim every method { @mode == old @mode or @crossing.is_at_start() }
 
