@@ -1,17 +1,13 @@
 # Notes
 
 ## Open questions about the spec
-- **Is case 4 of the board's ticket miscounted?** It gives rope 3's first three gusts with `--seed 7`
-  as left 1, right 2 and left 2. Before that ticket they were left 1, right 2, right 2 again, and then
-  left 2. The ticket also says that each rope keeps its winds, so here they're unchanged.
-- Which rope is selected on coming back to the board? Here it's the highest open one, as at the
-  start, and not the one that was just played.
-- Is a crossing "at full speed" if it was paused, or slowed by a terminal that couldn't keep up? Here
-  it is. Only practice isn't.
-- Is a finish in practice "the next finish", at which a failed save is tried again? Here it is. What
-  it saves are the bests from earlier crossings at full speed.
-- Is a score a NEW BEST if another game has meanwhile saved one as high? Here it isn't. A game learns
-  of the other's bests whenever it saves.
+- **What should G do at a mark that was reached with the flags up?** The ticket says that the wind
+  takes up from where it was. But then a gust would push a walker with a centered pole after less
+  than two seconds' warning, or none, and a steady walker often falls. That breaks rules 1 and 2. So
+  at those marks, that gust starts over from its warning. The gusts and their order are the same, but
+  they come up to 8 s later in the walk. At a mark that was reached in calm, the wind is just as it was.
+- Has a mark been reached if the walker falls in the very step that arrives at it? Here it has, so a
+  fall "at 15 m" always goes back to 15 m.
 
 ## Rules that must always hold
 1. I never get a gust that a steady walker couldn't survive with this slow pole.
@@ -26,6 +22,8 @@
 9. Only a crossing that I finished at full speed sets a best, earns a medal or opens a rope.
 10. Practice differs in play only by speed: the same taps at the same moments of game time give the
     same lean.
+11. A crossing in which I went back never sets a best, earns a medal or opens a rope.
+12. Going back gives me that try's gusts again, in the same order.
 
 ## Other rules that a player would notice
 - One tap starts the walker stepping and "stand still" stops that, because a terminal stops repeating
@@ -41,21 +39,31 @@
 - A frame counts as seen once it has been written, so a frozen terminal stops the game only when the
   buffers on the way to it are full. Locally that's a frame or two with scenery, and a second or more
   with silhouettes. A network's buffers may hold a whole fall.
-- After a start from the board, the walker waits for a key. A retry or the next rope starts at once,
-  with three seconds of calm.
+- After a start from the board, or going back to a mark, the walker waits for a key. A retry or the
+  next rope starts at once, with three seconds of calm.
 - A retry starts the same rope from its beginning, at the same speed and in a new wind, and costs no
   points. A wind depends only on the sitting's seed, the rope and which try at it this is. A start
-  from the board is a first try.
+  from the board is a first try, and going back isn't a new one.
+- There's a mark every 5 m, from 0 up to but not including the far platform. After a fall, G goes back
+  to the last one reached, as often as you like. At any other time it does nothing, even in a pause.
+- Going back stands the walker upright and still, with a centered pole and rested arms. Time and poise
+  are as they were on arriving at the mark, however long the walker then stood there. From then on
+  it's practice, retries included, and a fall at full speed stays in FALLS.
+- Coming back to the board from practice selects the rope just practiced, even if it's locked.
+  Otherwise the highest open one is selected.
+- A crossing is at full speed even if it was paused, or slowed by a terminal that couldn't keep up.
 - The first rope is 20 m and each adds 5 m. On the eighth, every gust has a strength of 3.
 - The banner names that crossing's medal, and the board names the best's. NEW BEST is for a first or
-  a strictly higher score. FALLS counts this sitting's falls at full speed.
+  a strictly higher score, and not if another game has meanwhile saved one as high. A game learns of
+  the other's bests whenever it saves. FALLS counts this sitting's falls at full speed.
 - Practice counts in game time, so the countdown's 2.0 s take four seconds. Its banner gives the
   points, but no medal.
 - The wind row says BRACE from 0.8 s on the countdown until the gust blows, and RELEASE while it eases.
 - After a fall the needle stops at the end of the gauge, and the number still gives the true lean.
 - A save fails if the logbook's folder is missing, if the logbook has been damaged since the start, or
   if another game holds it for two seconds. NOT SAVED shows on the far platform and on the board
-  until a save works. Quitting doesn't try again.
+  until a save works. Any finish tries again, even one in practice, and saves the bests from earlier
+  crossings at full speed. Quitting doesn't try again.
 - An empty file counts as a damaged logbook. With no HOME and no `--logbook`, the game exits with 1.
 - The pace score drops any part of a second from the time, so 39.9 s is one second under a par of 40.
 - A lean of 30° on the very last step is a fall.
