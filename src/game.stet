@@ -117,10 +117,15 @@ pub fn Game.press(edit self, command: Command) {
       }
   }
 
+  // The board then has the rope that was practiced selected, or else the highest open one.
+  claim if old @mode is not :board and @mode is :board {
+    @rope() == if old @mode is :practice { (old self).rope() } else { @logbook.highest_open() }
+  }
+
   if @mode is :board { return }
   match (command, @crossing.outcome()) {
     (:leave, none) if not @is_paused => {}
-    (:leave, _) => @select(@logbook.highest_open())
+    (:leave, _) => @return_to_board()
     (_, none) => {
       if command is :move(move) { @crossing.make_move(move) }
       @is_paused = command is :pause and not @is_paused
@@ -128,7 +133,7 @@ pub fn Game.press(edit self, command: Command) {
     (:go_on, some(:fell)) => @start(@rope(), retry_seed(@wind_seed))
     (:go_on, some(:across)) => match @next_rope() {
       some(rope) => @start(rope, first_seed(@seed, rope))
-      none => @select(@logbook.highest_open())
+      none => @return_to_board()
     }
     (:move(_) | :pause, some(_)) => {}
   }
@@ -137,6 +142,10 @@ pub fn Game.press(edit self, command: Command) {
 // The rope that the far platform leads to, or none if it leads to the board.
 pub fn Game.next_rope(self) -> Rope? {
   if @mode is :practice { none } else { Rope.of(@rope() + 1) }
+}
+
+fn Game.return_to_board(edit self) {
+  @select(if @mode is :practice { @rope() } else { @logbook.highest_open() })
 }
 
 // Shows the board, with this rope selected.

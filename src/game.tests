@@ -138,7 +138,7 @@ fn first_four_gusts(game: Game) -> Text {
   gusts.join(", ")
 }
 
-// These were recorded from the game before it had a board. See NOTES.md about the third.
+// These were recorded from the game before it had a board.
 const gusts_of_seed_7: List<Text> = [
   "left 1, right 1, right 1, right 1",
   "right 2, right 2, right 2, right 1",

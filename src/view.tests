@@ -2,6 +2,7 @@
 import extra/tui { Frame }
 import ./expert { cross_for }
 import ./gust { Phase, Signal, Strength }
+import ./logbook { Rope }
 import ./players { logbook_with, moments_of_play, practicing, waiting_on_rope, walk_to_the_end }
 import ./steady { Sight, SteadyPlayer }
 import ./walker { Side, degree, tick_time }
@@ -314,9 +315,10 @@ test "two meters take 4.8 s in practice and 2.4 s otherwise, with or without a k
 }
 
 test "practice is marked throughout, stays on for a retry, and records nothing" {
+  rope: Rope = each(1, 8)
   var sitting = Sitting.new(Game.new(1), (60, 18))
-  untouched = sitting.play("").text()
-  sitting.game = practicing(each(1, 8))
+  untouched = sitting.play(down.repeat(rope - 1)).text()
+  sitting.game = practicing(rope)
   walk_to_the_end(edit sitting.game, is_steady: false)
   for keys in ["", "r", "p"] {
     expect sitting.play(keys).text().lines()[0].contains("PRACTICE")
@@ -327,6 +329,22 @@ test "practice is marked throughout, stays on for a retry, and records nothing" 
   expect heading_of(platform) == "ACROSS! {sitting.game.crossing.points().total()} points PRACTICE"
   expect not platform.text().contains("BRAVO") and not platform.text().contains("longer")
   expect sitting.play(" ").text() == untouched
+}
+
+test "B from practice selects the rope just practiced, whether it's locked or long since open" {
+  (keys, selected) = each((down, "> 4 35 m locked"), (up, "> 2 25 m 650 SILVER"))
+  var sitting = Sitting.new(Game.new(1, logbook_with([550, 650])))
+  _ = sitting.play("{keys}t")
+  if each(true, false) {
+    walk_to_the_end(edit sitting.game, is_steady: each(true, false))
+  }
+
+  expect ropes_on(sitting.play("b")).has(selected)
+}
+
+test "B from full speed selects the highest open rope" {
+  var sitting = Sitting.new(Game.new(1, logbook_with([550, 650])))
+  expect ropes_on(sitting.play("{up}{up} b"))[2] == "> 3 30 m open"
 }
 
 test "with seed 7, the third rope's first gust says BRACE at 0.8 s and not at 0.9 s" {
