@@ -6,6 +6,9 @@ import ./wind { Level, Wind }
 // Walking with less lean than this earns points for poise.
 pub const poised_lean = 5 * degree
 
+// There's a mark to go back to every 5 m. This is in ticks of walking.
+const mark_spacing = 5 * ticks_per_meter
+
 pub type Move = slide(Side) | walk | stand
 pub type Outcome = fell | across
 
@@ -13,20 +16,32 @@ pub data Points { distance: Int, poise: Int, pace: Int }
 
 pub fn Points.total(self) -> Int { @distance + @poise + @pace }
 
+// How things stood as the walker arrived at a mark.
+type Mark { walked: Size = 0, ticks: Size = 0, poised_ticks: Size = 0, wind: Wind }
+
 pub type Crossing {
   pub readonly level: Level,
   pub readonly walker: Walker = Walker.new(),
   pub readonly wind: Wind,
   pub readonly ticks: Size = 0,
   poised_ticks: Size = 0,
-  // What the flags showed before each tick so far.
+  // The wind as it last was with nothing of a warning missed. That's the wind itself in calm air,
+  // and otherwise the wind as the flags lifted.
+  fair_wind: Wind,
+  last_mark: Mark,
+  // The time that the clock was last put back to, if the walker has gone back to a mark.
+  pub readonly went_back_to: Size? = none,
+  // What the flags showed before each tick since the start, or since going back.
   flown: ProofOnly<List<Signal?>> = proof_only([]),
 }
   claim @wind.level == @level
-  claim @flown.size == @ticks and @wind.age <= @ticks
-  claim if @wind.gust is some(latest) {
-    every age in 0..@wind.age { @flown[@ticks - @wind.age + age] == latest.signal(age) }
+  claim @flown.size == @ticks - (@went_back_to else 0)
+  claim if @wind.gust is some(latest) and @wind.flags() is not none {
+    @wind.age <= @flown.size
+      and every age in 0..@wind.age { @flown[@flown.size - @wind.age + age] == latest.signal(age) }
   }
+  claim @fair_wind.level == @level and @fair_wind.is_fair_to_join()
+  claim @last_mark.wind.level == @level and @last_mark.wind.is_fair_to_join()
 
 // Whether the flags give this push's direction, and at least its strength.
 spec fn warns_of(flags: Signal?, push: Int) -> Bool {
@@ -38,7 +53,8 @@ spec fn warns_of(flags: Signal?, push: Int) -> Bool {
 pub fn Crossing.new(level: Level, seed: u64) -> Crossing {
   claim result.level == level and result.is_at_start()
 
-  Crossing { level, wind: Wind.new(level, seed) }
+  wind = Wind.new(level, seed)
+  Crossing { level, wind, fair_wind: wind, last_mark: Mark { wind } }
 }
 
 // Upright, still and rested, in calm air.
@@ -86,10 +102,11 @@ pub fn Crossing.tick(edit self) {
   claim @level == old @level
 
   // **Fair warning, as it's felt.** The flags show that push now, and have at every tick of the
-  // last two seconds.
+  // last two seconds. What they showed before going back doesn't count.
   claim @flown == old @flown + [(old @wind).flags()]
   claim if push != 0 {
-    @ticks > 50 and every tick in @ticks - 51..@ticks { warns_of(@flown[tick], push) }
+    @flown.size > 50
+      and every tick in @flown.size - 51..@flown.size { warns_of(@flown[tick], push) }
   }
 
   @flown = proof_only(@flown + [@wind.flags()])
@@ -97,6 +114,27 @@ pub fn Crossing.tick(edit self) {
   @walker.tick(@wind.push())
   @wind.tick()
   @ticks += 1
+
+  if @wind.is_fair_to_join() { @fair_wind = @wind }
+  walked = @walker.walked
+  if walked == @last_mark.walked + mark_spacing and walked < @meters() * ticks_per_meter {
+    @last_mark = Mark { walked, ticks: @ticks, poised_ticks: @poised_ticks, wind: @fair_wind }
+  }
+}
+
+// Where the last mark that was reached is, in meters.
+pub fn Crossing.mark_meters(self) -> Int { @last_mark.walked / ticks_per_meter }
+
+// If the flags were up at the mark, that gust starts over from its warning. Taken up in the middle,
+// it would hit a centered pole unannounced.
+pub fn Crossing.go_back(edit self) {
+  @walker = Walker.new(walked: @last_mark.walked)
+  @wind = @last_mark.wind
+  @fair_wind = @last_mark.wind
+  @ticks = @last_mark.ticks
+  @poised_ticks = @last_mark.poised_ticks
+  @went_back_to = @ticks
+  @flown = proof_only([])
 }
 
 // What reaching the far platform is worth: 10 a meter, 10 more for each that was walked with poise,

@@ -1,5 +1,6 @@
 import random
-import ./players { steady_move }
+import ./gust { Gust }
+import ./players { practicing, steady_move }
 import ./steady { SteadyPlayer }
 
 type Habit = never_stops | stops_for_gusts | stops_and_starts | dawdles
@@ -14,7 +15,11 @@ fn wants_to_walk(habit: Habit, crossing: Crossing) -> Bool {
 }
 
 fn play_steadily(level: Level, seed: u64, habit: Habit) -> Crossing {
-  var crossing = Crossing.new(level, seed), player = SteadyPlayer.new()
+  play_steadily_from(Crossing.new(level, seed), habit)
+}
+
+fn play_steadily_from(start: Crossing, habit: Habit) -> Crossing {
+  var crossing = copy start, player = SteadyPlayer.new()
   while crossing.outcome() is none {
     crossing.make_move(if wants_to_walk(habit, crossing) { :walk } else { :stand })
     if steady_move(edit player, crossing) is some(move) { crossing.make_move(move) }
@@ -102,4 +107,105 @@ test "poise is 10 points for each meter that's walked within 5 degrees" {
   }
 
   expect crossing.points().poise == 10 * poised / 30 and poised < crossing.ticks - 3
+}
+
+// Plays from a centered pole without a stop, until the walker is this many ticks of walking along.
+fn Crossing.walk_steadily_to(edit self, walked: Int) {
+  var player = SteadyPlayer.new()
+  @make_move(:walk)
+  while @walker.walked < walked and @outcome() is none {
+    if steady_move(edit player, self) is some(move) { @make_move(move) }
+    @tick()
+  }
+}
+
+test "the mark is the last multiple of 5 m that was reached, and the platform is none" {
+  (walked, meters) = each((0, 0), (149, 0), (150, 5), (299, 5), (450, 15), (600, 15))
+  var crossing = Crossing.new(1, 7)
+  crossing.walk_steadily_to(walked)
+  crossing.go_back()
+  expect crossing.walker == Walker.new(walked: 30 * meters) and crossing.mark_meters() == meters
+}
+
+test "a mark counts even if the walker falls on arriving at it" {
+  var crossing = Crossing.new(1, 7)
+  crossing.walk_steadily_to(149)
+  crossing.walker = Walker.new(lean: 30 * degree - 1, walked: 149)
+  crossing.make_move(:walk)
+  crossing.wind = Wind.new(1, 7)
+  crossing.tick()
+  expect crossing.outcome() == :fell and crossing.mark_meters() == 5
+}
+
+test "time, poise and a calm wind go back to the arrival, however long the walker stood there" {
+  var crossing = Crossing.new(1, 7)
+  crossing.walk_steadily_to(300)
+  arrived = crossing
+  expect arrived.wind.flags() is none and arrived.poised_ticks > 0
+
+  for gait in [Move.stand, :walk, :stand] {
+    crossing.make_move(gait)
+    while crossing.outcome() is none { crossing.tick() }
+    crossing.go_back()
+    expect crossing.ticks == 300 and crossing.poised_ticks == arrived.poised_ticks
+    expect crossing.wind.gust == arrived.wind.gust and crossing.wind.age == arrived.wind.age
+  }
+}
+
+// With this seed, rope 8 has a gust blowing at 5 m, and another in its warning at 10 m.
+test "a gust that the flags were showing at the mark starts over from its warning" {
+  var crossing = copy practicing(8, seed: 7).crossing
+  crossing.walk_steadily_to(each(150, 300))
+  arrived = crossing
+  expect arrived.wind.flags() is not none and arrived.wind.age > 0
+
+  crossing.go_back()
+  expect crossing.wind.gust == arrived.wind.gust and crossing.wind.flags()?.phase == :coming(50)
+  expect crossing.ticks == arrived.ticks
+}
+
+// The next gusts to push, with the one that the flags are showing.
+fn gusts_ahead(from: Wind, count: Int) -> List<Gust?> {
+  var wind = copy from, gusts = List<Gust?>()
+  if wind.flags() is not none { gusts.push(wind.gust) }
+  while gusts.size < count {
+    wind.tick()
+    if wind.age == 0 { gusts.push(wind.gust) }
+  }
+
+  gusts
+}
+
+test "from every mark in turn, going back brings the gusts that the try had from there" (
+  seed: u64,
+  later: u8,
+) {
+  set_time_limit(120s)
+  var crossing = Crossing.new(1 + Int(later % 8), seed)
+  gusts = gusts_ahead(crossing.wind, 20)
+  var gusts_over = 0
+  for meters in 0..crossing.meters() by 5 {
+    var player = SteadyPlayer.new()
+    crossing.make_move(:walk)
+    while crossing.walker.walked < 30 * meters + 149 {
+      was_up = crossing.wind.flags() is not none
+      if steady_move(edit player, crossing) is some(move) { crossing.make_move(move) }
+      crossing.tick()
+      if was_up and crossing.wind.flags() is none and crossing.walker.walked <= 30 * meters {
+        gusts_over += 1
+      }
+    }
+
+    crossing.go_back()
+    expect crossing.walker.walked == 30 * meters
+    expect gusts_ahead(crossing.wind, 3) == gusts[gusts_over..gusts_over + 3]
+  }
+}
+
+test "a steady walker gets across from any mark" (seed: u64, later: u8, mark: u8, habit: Habit) {
+  set_time_limit(120s)
+  var crossing = Crossing.new(8 - Int(later % 8), seed)
+  crossing.walk_steadily_to(150 * (1 + Int(mark) % (crossing.meters() / 5 - 1)))
+  crossing.go_back()
+  expect play_steadily_from(crossing, habit).outcome() == :across
 }

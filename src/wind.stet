@@ -59,6 +59,9 @@ pub fn Wind.push(self) -> Force {
 
 pub fn Wind.flags(self) -> Signal? { (try @gust).signal(@age) }
 
+// Whether a walker who stepped into this wind now would get the whole of every gust's warning.
+pub fn Wind.is_fair_to_join(self) -> Bool { @flags() is none or @age == 0 }
+
 fn Wind.is_gust_due(self) -> Bool {
   @age >= if @gust is some(latest) { latest.ticks() } else { opening_calm }
 }
