@@ -5,23 +5,30 @@ import ./gauges { not_saved, put_centered }
 import ./logbook { last_rope, medal_for }
 import ./walker { ticks_per_meter }
 
+const step_out = "Press ↑ to step out, or B for the board"
+
 // The first line is a heading. There are none while the walker is under way.
 fn lines_for(game: Game) -> List<Text> {
   crossing = game.crossing
   match crossing.outcome() {
     some(:fell) => [
       "YOU FELL at {crossing.walker.walked / ticks_per_meter} of {crossing.meters()} m",
+      "Press G to go back to {crossing.mark_meters()} m and practice",
       "Press R to try again, or B for the board",
     ]
     some(:across) => lines_on_platform(game)
     none if not game.is_paused => []
+    none if crossing.went_back_to == crossing.ticks => [
+      "BACK AT {crossing.mark_meters()} m",
+      step_out,
+    ]
     none if crossing.ticks > 0 => ["PAUSED", "Press P to go on, or B for the board"]
     none => [
       "TIGHTROPE IN THE WIND",
       "Leaning left? Tap right, early and gently.",
       "Flags up? Wait for BRACE, and tap back at RELEASE.",
       "Don't set off in a gust of 3.",
-      "Press ↑ to step out, or B for the board",
+      step_out,
     ]
   }
 }

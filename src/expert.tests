@@ -55,3 +55,28 @@ pub fn cross_for(points: Int, edit game: Game) {
     game.tick()
   }
 }
+
+// Steps out, and walks as upright as can be until the walker is this many ticks of walking along.
+pub fn walk_upright_to(walked: Int, edit game: Game) {
+  game.press(:move(:walk))
+  while game.is_on_rope() and game.crossing.walker.walked < walked {
+    for move in taps_toward(0, game.crossing) { game.press(:move(move)) }
+    game.tick()
+  }
+}
+
+// Walks upright without a stop, and throws the pole to one side just in time to fall at this meter.
+pub fn fall_at(meters: Int, edit game: Game) {
+  for walked in 30 * meters - 50..30 * meters {
+    walk_upright_to(walked, edit game)
+    var thrown = copy game
+    for _ in 0..2 * max_notches { thrown.press(:move(:slide(:right))) }
+    while thrown.is_on_rope() { thrown.tick() }
+    if thrown.crossing.outcome() == :fell and thrown.crossing.walker.walked / 30 == meters {
+      game = thrown
+      return
+    }
+  }
+
+  panic("no fall was found at {meters} m")
+}

@@ -7,7 +7,7 @@ import ./walker { degree }
 
 // What a key can do on the board, and away from it.
 pub type Choice = up | down | cross | practice
-pub type Command = move(Move) | pause | go_on | leave
+pub type Command = move(Move) | pause | go_on | go_back | leave
 
 // Practice has the very same ticks as any crossing, and only waits longer between them.
 pub table Mode | tick_time: Duration {
@@ -23,7 +23,7 @@ pub type Game {
   pub readonly mode: Mode = :board,
   // On the board, this is the first try at the selected rope, which has yet to begin.
   pub readonly crossing: Crossing,
-  // A crossing from the board starts paused, so that it waits for the player.
+  // A crossing from the board or from a mark starts paused, so that it waits for the player.
   pub readonly is_paused: Bool = true,
   pub readonly logbook: Logbook,
   // Whether the latest crossing to be finished set a best.
@@ -49,8 +49,13 @@ pub type Game {
   claim every method { @logbook.keeps(old @logbook) }
   claim every method except [tick, note_save] { @logbook == old @logbook }
   claim every method except [tick] { @falls == old @falls }
-  // **One speed from start to end.** Practice can't turn into a real crossing along the way.
-  claim every method { @mode == old @mode or @crossing.is_at_start() }
+  // **One speed from start to end,** unless the walker goes back after a fall. Practice can't turn
+  // into a real crossing along the way.
+  claim every method {
+    @mode == old @mode
+      or (@crossing.is_at_start() and @crossing.went_back_to is none)
+      or (@mode is :practice and (old @crossing).outcome() == :fell)
+  }
 
 pub fn Game.new(seed: u64, logbook: Logbook = Logbook.new()) -> Game {
   rope = logbook.highest_open()
@@ -126,6 +131,8 @@ pub fn Game.press(edit self, command: Command) {
   match (command, @crossing.outcome()) {
     (:leave, none) if not @is_paused => {}
     (:leave, _) => @return_to_board()
+    (:go_back, some(:fell)) => @go_back()
+    (:go_back, _) => {}
     (_, none) => {
       if command is :move(move) { @crossing.make_move(move) }
       @is_paused = command is :pause and not @is_paused
@@ -142,6 +149,14 @@ pub fn Game.press(edit self, command: Command) {
 // The rope that the far platform leads to, or none if it leads to the board.
 pub fn Game.next_rope(self) -> Rope? {
   if @mode is :practice { none } else { Rope.of(@rope() + 1) }
+}
+
+// This is the same try, so a retry's wind is still made from the same seed.
+fn Game.go_back(edit self) {
+  @crossing.go_back()
+  @ticks_since_end = 0
+  @is_paused = true
+  @mode = :practice
 }
 
 fn Game.return_to_board(edit self) {
@@ -247,6 +262,7 @@ pub fn Game.note_save(edit self, found: Logbook) {
 
 // **Practice differs only in speed.** If a real crossing and a practice are in step, any key leaves
 // them so, as does a tick (which is no key), until the player leaves or goes on from the platform.
+// Going back after a fall leaves them in step too, and both are then practice.
 pub fn practice_keeps_in_step(real: Game, practice: Game, key: Command?) -> ProofOnly<Bool> {
   proved require practice.is_practice_of(real)
   claim result
@@ -261,7 +277,14 @@ pub fn practice_keeps_in_step(real: Game, practice: Game, key: Command?) -> Proo
   }
 
   is_leaving = key is some(:leave) or (key is some(:go_on) and real.crossing.outcome() == :across)
-  proof_only(slow.is_practice_of(fast) or (is_leaving and slow.mode is :board))
+  is_going_back = key is some(:go_back) and real.crossing.outcome() == :fell
+  proof_only(
+    if is_going_back {
+      fast.mode is :practice and slow.mode is :practice and slow.is_in_step_with(fast)
+    } else {
+      slow.is_practice_of(fast) or (is_leaving and slow.mode is :board)
+    }
+  )
 }
 
 pub spec fn Game.is_practice_of(self, real: Game) -> Bool {

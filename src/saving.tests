@@ -141,6 +141,20 @@ test "a failed save is tried again even at a finish that sets no best" with scen
   })
 }
 
+test "a crossing in which the walker went back writes no logbook" with scenarios {
+  set_time_limit(120s)
+  with_machine([], () => {
+    game = Running.new()
+    game.press(" w")
+    while not game.shows("YOU FELL") { wait(1s) }
+    game.cross(1, 560, start: "g", beat: 80ms)
+    expect game.shows("560 points PRACTICE") and read_file("book") is none
+
+    game.press("b")
+    expect game.shows("FALLS 1 SCORE 0") and game.shows("> 1 20 m open 2 25 m locked")
+  })
+}
+
 test "a slow save holds back the banner, and finishes even if the terminal is closed"
     with scenarios {
   set_time_limit(120s)

@@ -30,6 +30,7 @@ const bindings: List<(Key, Command)> = [
   (:char('r'), :go_on),
   (:char(' '), :go_on),
   (:enter, :go_on),
+  (:char('g'), :go_back),
   (:char('b'), :leave),
 ]
 

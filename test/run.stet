@@ -1,5 +1,5 @@
 // Plays the built program, PROGRAM, on a terminal of its own: holds a key down against the real
-// clock, falls, retries and quits.
+// clock, falls, retries, goes back to a mark and quits.
 import exec
 import io
 import net
@@ -46,6 +46,11 @@ fn play(home: Path) {
   wait_for(terminal, edit screen, "YOU FELL")
   terminal.add("r".bytes)
   wait_for(terminal, edit screen, " 0/20 m")
+  wait_for(terminal, edit screen, " 1/20 m", held: "w")
+  wait_for(terminal, edit screen, "YOU FELL")
+  terminal.add("g".bytes)
+  wait_for(terminal, edit screen, "BACK AT")
+  wait_for(terminal, edit screen, "PRACTICE")
   terminal.add("q".bytes)
 
   // Read to the end, since it can't end while the terminal's buffer is full.
