@@ -40,8 +40,14 @@ pub type Crossing {
     @wind.age <= @flown.size
       and every age in 0..@wind.age { @flown[@flown.size - @wind.age + age] == latest.signal(age) }
   }
-  claim @fair_wind.level == @level and @fair_wind.is_fair_to_join()
+  claim @fair_wind.level == @level and @fair_wind.is_fair_start_of(@wind)
   claim @last_mark.wind.level == @level and @last_mark.wind.is_fair_to_join()
+  // **The last mark** is the last multiple of 5 m that was reached, short of the far platform.
+  claim @last_mark.walked % 150 == 0 and @last_mark.walked < 30 * meters_of(@level)
+  claim @last_mark.walked <= @walker.walked
+  claim @walker.walked < @last_mark.walked + 150
+    or @last_mark.walked + 150 >= 30 * meters_of(@level)
+  claim every method { old @went_back_to is none or @went_back_to is not none }
 
 // Whether the flags give this push's direction, and at least its strength.
 spec fn warns_of(flags: Signal?, push: Int) -> Bool {
@@ -109,6 +115,21 @@ pub fn Crossing.tick(edit self) {
       and every tick in @flown.size - 51..@flown.size { warns_of(@flown[tick], push) }
   }
 
+  // **The wind goes its own way,** whatever the walker does. So one that's put back to an earlier
+  // moment brings the same gusts again.
+  claim identical(@wind, (old @wind).after_tick())
+  claim identical(@fair_wind, @wind) or identical(@fair_wind, old @fair_wind)
+
+  // A mark is noted on arrival, and then stays as it is until the next.
+  claim if @last_mark.walked == old @last_mark.walked {
+    identical(@last_mark, old @last_mark)
+  } else {
+    @last_mark.walked == @walker.walked
+      and @last_mark.ticks == @ticks
+      and @last_mark.poised_ticks == @poised_ticks
+      and identical(@last_mark.wind, @fair_wind)
+  }
+
   @flown = proof_only(@flown + [@wind.flags()])
   if @walker.is_stepping() and @walker.lean.abs() < poised_lean { @poised_ticks += 1 }
   @walker.tick(@wind.push())
@@ -117,7 +138,7 @@ pub fn Crossing.tick(edit self) {
 
   if @wind.is_fair_to_join() { @fair_wind = @wind }
   walked = @walker.walked
-  if walked == @last_mark.walked + mark_spacing and walked < @meters() * ticks_per_meter {
+  if walked == @last_mark.walked + mark_spacing and walked < meters_of(@level) * ticks_per_meter {
     @last_mark = Mark { walked, ticks: @ticks, poised_ticks: @poised_ticks, wind: @fair_wind }
   }
 }
@@ -125,9 +146,25 @@ pub fn Crossing.tick(edit self) {
 // Where the last mark that was reached is, in meters.
 pub fn Crossing.mark_meters(self) -> Int { @last_mark.walked / ticks_per_meter }
 
+// Upright, still and rested at the other's last mark, with that mark's wind, time and poise.
+pub spec fn Crossing.is_back_at_mark_of(self, other: Crossing) -> Bool {
+  mark = other.last_mark
+  @level == other.level
+    and @went_back_to is not none
+    and @walker is Walker { lean: 0, spin: 0, fatigue: 0, is_walking: false, .. }
+    and @walker.pole.is_at_rest()
+    and @walker.walked == mark.walked
+    and @ticks == mark.ticks
+    and @poised_ticks == mark.poised_ticks
+    and identical(@wind, mark.wind)
+    and identical(@last_mark, mark)
+}
+
 // If the flags were up at the mark, that gust starts over from its warning. Taken up in the middle,
 // it would hit a centered pole unannounced.
 pub fn Crossing.go_back(edit self) {
+  claim @is_back_at_mark_of(old self)
+
   @walker = Walker.new(walked: @last_mark.walked)
   @wind = @last_mark.wind
   @fair_wind = @last_mark.wind

@@ -40,6 +40,8 @@ pub type Game {
   claim if @mode is :full_speed and @crossing.level > 1 {
     @logbook.best(@crossing.level - 1) is not none
   }
+  // **Going back is always practice.**
+  claim if @crossing.went_back_to is not none { @mode is :practice }
   // **A finish at full speed always counts,** and so opens the next rope.
   claim if @mode is :full_speed and @crossing.outcome() == :across {
     @logbook.best(@crossing.level) is some(best) and best >= @crossing.points().total()
@@ -110,6 +112,19 @@ pub fn Game.press(edit self, command: Command) {
       and @logbook == old @logbook
   }
 
+  // **Going back** takes a fall. It waits at the mark in practice, and isn't a new try.
+  claim if command is :go_back {
+    if (old @crossing).outcome() == :fell {
+      @crossing.is_back_at_mark_of(old @crossing)
+        and @is_on_rope()
+        and @is_paused
+        and @mode is :practice
+        and @wind_seed == old @wind_seed
+    } else {
+      identical(self, old self)
+    }
+  }
+
   // From the far platform, the same key leads to a longer rope, or else to the board.
   claim if (old @crossing).outcome() == :across and command is :go_on {
     @crossing.is_at_start()
@@ -153,6 +168,8 @@ pub fn Game.next_rope(self) -> Rope? {
 
 // This is the same try, so a retry's wind is still made from the same seed.
 fn Game.go_back(edit self) {
+  proved require @crossing.outcome() == :fell
+
   @crossing.go_back()
   @ticks_since_end = 0
   @is_paused = true
@@ -208,10 +225,12 @@ pub fn Game.tick(edit self) {
     @crossing.walker == (old @crossing.walker).after_tick((old @crossing.wind).push())
   }
 
-  // **Only a finish at full speed sets a best,** on its own rope and for its own points.
+  // **Only a finish at full speed sets a best,** on its own rope and for its own points, and
+  // never after going back.
   claim every other: Rope {
     if @logbook.best(other) != (old @logbook).best(other) {
       old @mode is :full_speed
+        and old @crossing.went_back_to is none
         and (old self).is_on_rope()
         and @crossing.outcome() == :across
         and other == @crossing.level
