@@ -25,6 +25,7 @@ Any rope can be practiced, in the same winds at half speed, and practice records
 | ↑ or W | Step forward, and keep stepping |
 | ↓ or S | Stand still, once this step is done |
 | R, Space or Enter | Retry after a fall, or go on from the far platform |
+| G | After a fall, go back to the last 5 m mark, and practice from there |
 | B | Return to the board, unless you're under way |
 | P, Q | Pause, quit |
 
@@ -35,6 +36,11 @@ The flags lift two seconds before a gust and point the way it will push. They fl
 unit of strength, and each takes one notch of the pole, into the wind, to balance. Wait to tap until
 the wind row says BRACE, with 0.8 s to go. When the gust is about to die away, the flags sag and the
 row says RELEASE, which is the time to bring the pole back. Don't set off in a gust of 3.
+
+G gives you another go at the stretch that threw you. You wait at the last mark that you reached,
+upright and rested, with the time and poise that you had there, and meet the same gusts again. If the
+flags were up at that mark, that gust starts over, so that you get its whole warning. From then on
+it's practice, and so is a retry. Coming back from practice, the board has that rope selected.
 
 A finished crossing scores 10 a meter, 10 more for each meter walked within 5° of upright, and 10
 for each second under a par of two seconds a meter. It earns bronze, silver from 24 points a meter,
@@ -50,8 +56,9 @@ damaged or unreadable at the start, the game names it, leaves it alone and exits
   its 40 ms beats (80 ms in practice), and never while the terminal is known to be backed up. While
   the screen is too small, nothing in the crossing changes.
 - **Fair warning.** Whenever the wind pushes you, the flag signal has given that direction, and at
-  least that strength, for the last two seconds. A gust does reach the strength that was signaled,
-  and no warning, blow or lull is cut short by the next gust.
+  least that strength, for the last two seconds, and what it showed before you went back to a mark
+  doesn't count. A gust does reach the strength that was signaled, and no warning, blow or lull is
+  cut short by the next gust.
 - **Nothing unseen.** All that tips you is your lean, the pole, that push and the wobble of a step.
   You've fallen exactly when your lean is 30° or more, and the lean changes by at most 6° in a tick.
 - **A late pole.** Whatever the pole is doing, a tap changes neither it nor your lean for five ticks,
@@ -64,18 +71,26 @@ damaged or unreadable at the start, the game names it, leaves it alone and exits
   frame is of the latest tick are only tested.
 - **Retrying.** After a fall, the retry command starts the same rope again at the same speed. After
   a finish it starts the next, longer rope, or from the eighth or from practice, returns to the
-  board. You always start upright and in calm air.
+  board. You always start a rope upright and in calm air.
+- **Going back.** The command does nothing except after a fall. Then it leaves you waiting in
+  practice at the last multiple of 5 m that you reached short of the platform, upright, still and
+  rested, with the pole centered and the time and poise that you had on arriving there. It doesn't
+  change the seed that a retry's wind is made from. A crossing in which you went back sets no best.
+- **The same wind.** Going back restores a wind that this try really had: the one at the mark if it
+  was calm, and otherwise the one at the start of that gust's warning. What a wind does next never
+  depends on the walker. The whole run of gusts that follows is compared only in tests.
 - **Honest bests.** A best comes only from the tick that finishes a crossing at full speed, for that
   rope and those points, or from what a save finds in the logbook. Every such finish counts. No
-  crossing changes speed along the way, and a rope after the first can be taken at full speed only
-  if the one before has a best. Silver takes exactly 24 points a meter, and gold 27.
+  crossing changes speed along the way, except into practice after a fall, and a rope after the
+  first can be taken at full speed only if the one before has a best. Silver takes exactly 24 points
+  a meter, and gold 27.
 - **Bests are kept.** A game never loses or lowers a best that it holds. The text that's made for a
   save has the higher of the game's best and the file's on every rope, if a game wrote that file.
   Nothing but a save writes a file. Passing the bests between the game and a save, and getting that
   text safely onto the disk, are only tested.
 - **Practice differs only in speed.** A rope from the board starts the same either way, and the same
-  keys between the same ticks keep the walker and the wind the same, through falls and retries too.
-  Practice adds no best and no fall.
+  keys between the same ticks keep the walker and the wind the same, through falls, retries and
+  going back too. Practice adds no best and no fall.
 
 ## What's checked as it runs
 Each gust is rehearsed before it's used, with the game's own physics, by a steady walker who reacts
@@ -89,7 +104,7 @@ and that it has to end settled, are only tested.
 
 ## What's only tested
 - That the steady walker finishes whole crossings, with no stops, with regular stops or with random
-  ones, and can do so by reading only the screen.
+  ones, and can do so by reading only the screen. Also that it gets across after going back to a mark.
 - That no stops and starts fell it, as long as it doesn't set off during a gust of 3. A search looks
   for the worst timing, and finds no fall. **It does find one for a walker who keeps setting off at
   the worst moments in gusts of 3.** By chance that's very rare.
@@ -111,7 +126,7 @@ and that it has to end settled, are only tested.
 |-|-|
 | walker, gust | The physics, and one gust with its flag signal |
 | steady, wind | The rehearsals, and the choice of gusts |
-| crossing, game | One rope, and a whole sitting |
+| crossing, game | One rope with its marks, and a whole sitting |
 | logbook, logbook_file | The bests and medals, and the file that keeps them |
 | picture, camera, gorge, flags, figure | The picture |
 | gauges, banner, board | The text around it and over it, and the board |
