@@ -58,6 +58,7 @@ spec fn warns_of(flags: Signal?, push: Int) -> Bool {
 
 pub fn Crossing.new(level: Level, seed: u64) -> Crossing {
   claim result.level == level and result.is_at_start()
+  claim identical(result.last_mark, Mark { wind: result.wind }) and result.poised_ticks == 0
 
   wind = Wind.new(level, seed)
   Crossing { level, wind, fair_wind: wind, last_mark: Mark { wind } }
@@ -150,13 +151,14 @@ pub fn Crossing.mark_meters(self) -> Int { @last_mark.walked / ticks_per_meter }
 pub spec fn Crossing.is_back_at_mark_of(self, other: Crossing) -> Bool {
   mark = other.last_mark
   @level == other.level
-    and @went_back_to is not none
+    and @went_back_to == mark.ticks
     and @walker is Walker { lean: 0, spin: 0, fatigue: 0, is_walking: false, .. }
     and @walker.pole.is_at_rest()
     and @walker.walked == mark.walked
     and @ticks == mark.ticks
     and @poised_ticks == mark.poised_ticks
     and identical(@wind, mark.wind)
+    and identical(@fair_wind, mark.wind)
     and identical(@last_mark, mark)
 }
 
