@@ -51,46 +51,51 @@ If a save fails, the game says NOT SAVED, and tries again at the next finish. If
 damaged or unreadable at the start, the game names it, leaves it alone and exits with 1.
 
 ## What's proved
-- **Keys take no time.** No key moves the walker, the pole, the wind or the clock while you're on the
-  rope, though B can abandon a paused crossing. Only the timer does, by at most one tick for each of
-  its 40 ms beats (80 ms in practice), and never while the terminal is known to be backed up. While
-  the screen is too small, nothing in the crossing changes.
-- **Fair warning.** Whenever the wind pushes you, the flag signal has given that direction, and at
-  least that strength, for the last two seconds, and what it showed before you went back to a mark
-  doesn't count. A gust does reach the strength that was signaled, and no warning, blow or lull is
-  cut short by the next gust.
-- **Nothing unseen.** All that tips you is your lean, the pole, that push and the wobble of a step.
-  You've fallen exactly when your lean is 30° or more, and the lean changes by at most 6° in a tick.
-- **A late pole.** Whatever the pole is doing, a tap changes neither it nor your lean for five ticks,
-  which is 0.2 s. If you stand in calm air with the pole centered, and aren't already swinging back,
-  a lean of 0.001° or more grows.
-- **The true lean.** Each picture's body is given your lean as its angle while you're on the rope,
-  and its flags and wind row are given the wind's own signal. The number for the lean gauge is within
-  0.1° of the true lean, and its needle's cell is the nearest, which in a fall is the gauge's end.
-  These proofs stop at the values that the drawing is given. The pixels, the text, and that each
-  frame is of the latest tick are only tested.
-- **Retrying.** After a fall, the retry command starts the same rope again at the same speed. After
-  a finish it starts the next, longer rope, or from the eighth or from practice, returns to the
-  board. You always start a rope upright and in calm air.
-- **Going back.** The command does nothing except after a fall. Then it leaves you waiting in
-  practice at the last multiple of 5 m that you reached short of the platform, upright, still and
-  rested, with the pole centered and the time and poise that you had on arriving there. It doesn't
-  change the seed that a retry's wind is made from. A crossing in which you went back sets no best.
-- **The same wind.** Going back restores a wind that this try really had: the one at the mark if it
-  was calm, and otherwise the one at the start of that gust's warning. What a wind does next never
-  depends on the walker. The whole run of gusts that follows is compared only in tests.
-- **Honest bests.** A best comes only from the tick that finishes a crossing at full speed, for that
-  rope and those points, or from what a save finds in the logbook. Every such finish counts. No
-  crossing changes speed along the way, except into practice after a fall, and a rope after the
-  first can be taken at full speed only if the one before has a best. Silver takes exactly 24 points
-  a meter, and gold 27.
-- **Bests are kept.** A game never loses or lowers a best that it holds. The text that's made for a
-  save has the higher of the game's best and the file's on every rope, if a game wrote that file.
-  Nothing but a save writes a file. Passing the bests between the game and a save, and getting that
-  text safely onto the disk, are only tested.
-- **Practice differs only in speed.** A rope from the board starts the same either way, and the same
-  keys between the same ticks keep the walker and the wind the same, through falls, retries and
-  going back too. Practice adds no best and no fall.
+The game moves in ticks of 0.04 s, and the times below are on its clock. The proofs are about what
+happens in the game. Which key does what, and what ends up on the screen, are only tested.
+
+- **Keys take no time.** While you're on the rope, no key moves the walker, the pole, the wind or the
+  clock, though B can abandon a paused crossing. Only the timer does, by at most one tick for each of
+  its 40 ms beats (80 ms in practice). It waits while the terminal is known to be backed up, and
+  while the screen is too small, nothing in the crossing changes.
+- **Fair warning.** Whenever the wind pushes you, the flags have signaled that direction, and at
+  least that strength, for the last two seconds. After you go back to a mark, you get those two
+  seconds afresh. A gust does reach the strength that was signaled, and the next gust never cuts a
+  warning, a blow or a lull short. The countdown and the flags' sag are only tested.
+- **Nothing unseen.** While you stand, all that tips you is your lean, the pole and the wind. Walking
+  adds a wobble, of which only the limit is proved: it tips you about as hard as 15° more lean at
+  most, plus a quarter of the lean that you have. You've fallen exactly when your lean is 30° or
+  more, and the lean changes by at most 6° in a tick.
+- **A late pole.** Whatever the pole is doing, a tap changes neither it nor your lean for 0.2 s. If
+  you stand in calm air with the pole centered, and aren't already swinging back, a lean of 0.001° or
+  more grows.
+- **The true lean.** While you're on the rope, the drawing is given your true lean for the body's
+  angle, and the wind's own signal for the flags and the wind row. The number that's worked out for
+  the lean gauge is within 0.1° of your lean. Its needle gets the nearest cell, or in a fall the
+  gauge's end. That each frame is of the latest tick is only tested.
+- **Retrying.** After a fall, a retry starts the same rope again at the same speed. After a finish,
+  going on starts the next, longer rope, or from the eighth or from practice, returns to the board.
+  You always start a rope upright and in calm air.
+- **Going back.** It does nothing except after a fall. Then you wait, in practice, at the last 5 m
+  mark that you reached. You're upright, still and rested, with the pole centered, and have the time
+  and poise that you had on arriving there. A crossing in which you went back sets no best. That a
+  later retry gets the wind it would have had anyway is only tested.
+- **The same wind.** Going back puts the wind back as it was at the mark, or if the flags were up, as
+  it was when they lifted. Nothing that you do changes the wind. That the same gusts then follow is
+  only tested. **They may come farther along the rope, and you can reach the platform before the one
+  that threw you** (see REVIEWS.md).
+- **Honest bests.** You set a best only by finishing that rope at full speed, for those points, and
+  every such finish counts. Any other best comes from the logbook. Full speed means any crossing that
+  isn't practice, even one that was paused or that a slow terminal held up. Practice never turns into
+  full speed along the way. A rope after the first can be taken at full speed only if the one before
+  has a best. Silver takes exactly 24 points a meter, and gold 27.
+- **Bests are kept.** A running game never loses or lowers a best. When a save merges the game's
+  bests with a logbook that a game wrote, it keeps the higher on every rope. Nothing but a save
+  writes a file. The rest is only tested: loading the logbook at the start, passing the bests to and
+  from a save, and getting them safely onto the disk.
+- **Practice differs only in speed.** A rope from the board starts the same either way. The same keys
+  at the same moments of game time then give the same walk in the same wind, through falls, retries
+  and going back too. Practice adds no best and no fall.
 
 ## What's checked as it runs
 Each gust is rehearsed before it's used, with the game's own physics, by a steady walker who reacts
