@@ -51,3 +51,42 @@ not that one can be missed.
   ropes, and never fell by itself. In 320 winds of half an hour each, the wind never stalled.
 - Not tried again, since the owner has settled them: frames that wait in a network's buffers, and
   setting off at the worst moments in gusts of 3.
+
+## 2027-01-07, second review, at fff0962
+No new bug. The code hasn't changed since the review above, so its bug and its questions still stand.
+
+### For the owner to decide
+- **Should the game say when a slow terminal is holding it up?** A walk at 80 by 24 sends about
+  690 KB a second in true color, 460 with 256 colors and 30 with NO_COLOR. At 200 by 50 in true color
+  it's 2.3 MB. On a terminal that took 100 KB a second, 4.2 s of play at 80 by 24 took 29 s in true
+  color. Every lean was shown, but nothing says why it crawls or that NO_COLOR would help, and by
+  NOTES.md such a crossing counts as full speed.
+- **Is length enough to show a flag's strength in silhouettes?** README.md says that flags fly a band
+  for each unit of strength, but silhouettes have no bands. At 60 by 18, a flag in a gust of 1 is 6
+  cells long and one in a gust of 3 is 9, and their length also changes with distance. The wind row
+  does give the number.
+- **Should an arrow that arrives in two pieces count as a letter?** If a link delays the rest of an
+  arrow's code by 60 ms after its Esc, Left is read as D, and slides the pole to the right. At 80 ms,
+  Up was read as A and slid it left, and Right was lost. At 40 ms Left was read correctly. I split the
+  codes on purpose, and never saw it happen by itself.
+
+### What was tried
+- All eight ropes in one sitting of the built game, at 60 by 18 with the largest seed. The medals,
+  SCORE, the last banner, the board and the logbook agreed, and memory stayed under 5 MB.
+- Real saves that were interrupted. After SIGKILL in mid-save, the old logbook was whole, and the next
+  save cleared what was left. After SIGTERM, the save finished. With one game stopped in mid-save,
+  another said NOT SAVED after 2 s, and in the end the bests of both were kept. Eight games that
+  finished eight ropes within 0.04 s kept all eight bests.
+- 33 odd logbooks and places for one: long and non-UTF-8 names, an odd HOME, dangling, hard and changed
+  links, a folder swapped during play, a write cut short by a size limit, and a gap in the bests. A
+  named pipe as the logbook makes the game wait at the start. A logbook that the user may not write
+  still wasn't tried, since this ran as root.
+- Terminals that take 30 to 200 KB a second, with keys held at up to 200 a second. A held key never
+  changed the speed. Where the walk reached its fall, no lean was skipped, and in separate runs a tap
+  showed within two frames. Switching between practice and full speed left each at its own pace.
+- Pictures of gusts of 1 and 2 at 60 by 18 and 80 by 24, in all three looks. Screens from 1 by 1 to
+  1000 by 300, control keys, Alt and pastes, and 5,600 random keys with resizes among them. No panic.
+- In simulation, a steady walker set off up to 12 s late in 48,000 crossings, and never passed 13°.
+  It stopped and started at random in 20,000 more, and never fell. In 1,250 winds, the search for the
+  worst stops, short of setting off in a gust of 3, found no lean over 17°. On average each rope was
+  windier than the last, and on each the steady walker could earn gold.
