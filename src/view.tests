@@ -368,17 +368,22 @@ fn fallen_at(meters: Int, take game: Game) -> Sitting {
   sitting
 }
 
-// Walks on in a copy of the game, and returns the gusts that the flags lift for.
-fn Sitting.next_gusts(self, count: Int) -> Text {
-  var game = copy @game, gusts = List<Text>()
-  while gusts.size < count and game.is_on_rope() {
+// Walks on in a copy of the game, and returns the gusts that the flags lift for, each with the
+// meter at which they do.
+fn Sitting.next_lifts(self, count: Int) -> List<(Text, Int)> {
+  var game = copy @game, lifts = List<(Text, Int)>()
+  while lifts.size < count and game.is_on_rope() {
     walk_upright_to(game.crossing.walker.walked + 1, edit game)
     if game.crossing.wind.flags() is some(flags) and flags.phase == :coming(50) {
-      gusts.push("{flags.side} {flags.strength}")
+      lifts.push(("{flags.side} {flags.strength}", game.crossing.walker.walked / 30))
     }
   }
 
-  gusts.join(", ")
+  lifts
+}
+
+fn Sitting.next_gusts(self, count: Int) -> Text {
+  @next_lifts(count).map(((gust, _)) => gust).join(", ")
 }
 
 // Steps out, and returns the ticks that go by until the wind row shows a gust.
@@ -421,6 +426,15 @@ test "G goes back as often as it's asked, and a mark that's reached afterward co
   fall_at(37, edit sitting.game)
   expect sitting.play("").text().contains("go back to 35 m")
   expect sitting.play("g").text().contains("35/55 m") and sitting.next_gusts(2) == "left 3, left 3"
+}
+
+test "after a fall at 54 m, G brings back the gust that threw the walker, in the same place" {
+  var sitting = fallen_at(54, practicing(8, seed: 234))
+  fall = sitting.play("").text()
+  screen = sitting.play("g").text()
+  expect sitting.next_lifts(3) == [("left 3", 45), ("right 3", 51)]
+  expect fall.contains("Press G to go back to 45 m") and screen.contains("BACK AT 45 m")
+  expect screen.contains("45/55 m") and screen.lines()[1].trim() == "calm"
 }
 
 test "going back from full speed is practice, which keeps the fall and records nothing" {
