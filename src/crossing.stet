@@ -33,7 +33,11 @@ pub type Crossing {
   pub readonly went_back_to: Size? = none,
   // What the flags showed before each tick since the start, or since going back.
   flown: ProofOnly<List<Signal?>> = proof_only([]),
+  // How things stood at each tick on the clock, up to and including this one.
+  trail: ProofOnly<List<Mark>>,
 }
+  claim @trail.size == @ticks + 1 and identical(@trail[@ticks], @here())
+  claim @last_mark.ticks <= @ticks and identical(@trail[@last_mark.ticks], @last_mark)
   claim @wind.level == @level
   claim @flown.size == @ticks - (@went_back_to else 0)
   claim if @wind.gust is some(latest) and @wind.flags() is not none {
@@ -61,7 +65,12 @@ pub fn Crossing.new(level: Level, seed: u64) -> Crossing {
   claim identical(result.last_mark, Mark { wind: result.wind }) and result.poised_ticks == 0
 
   wind = Wind.new(level, seed)
-  Crossing { level, wind, fair_wind: wind, last_mark: Mark { wind } }
+  start = Mark { wind }
+  Crossing { level, wind, fair_wind: wind, last_mark: start, trail: proof_only([start]) }
+}
+
+spec fn Crossing.here(self) -> Mark {
+  Mark { walked: @walker.walked, ticks: @ticks, poised_ticks: @poised_ticks, wind: @wind }
 }
 
 // Upright, still and rested, in calm air.
@@ -121,6 +130,8 @@ pub fn Crossing.tick(edit self) {
   claim identical(@wind, (old @wind).after_tick())
   claim identical(@fair_wind, @wind) or identical(@fair_wind, old @fair_wind)
 
+  claim identical(@trail, old @trail + [@here()])
+
   // A mark is noted on arrival, and then stays as it is until the next.
   claim if @last_mark.walked == old @last_mark.walked {
     identical(@last_mark, old @last_mark)
@@ -142,6 +153,9 @@ pub fn Crossing.tick(edit self) {
   if walked == @last_mark.walked + mark_spacing and walked < meters_of(@level) * ticks_per_meter {
     @last_mark = Mark { walked, ticks: @ticks, poised_ticks: @poised_ticks, wind: @fair_wind }
   }
+
+  here = Mark { walked, ticks: @ticks, poised_ticks: @poised_ticks, wind: @wind }
+  @trail = proof_only(@trail + [here])
 }
 
 // Where the last mark that was reached is, in meters.
@@ -167,6 +181,11 @@ pub spec fn Crossing.is_back_at_mark_of(self, other: Crossing) -> Bool {
 pub fn Crossing.go_back(edit self) {
   claim @is_back_at_mark_of(old self)
 
+  // **The same gusts in the same places.** The place, the wind, the time and the poise are all
+  // those of one moment that this crossing really had, and the flags were down then.
+  claim @ticks <= old @ticks and identical(@here(), (old @trail)[@ticks])
+  claim @wind.flags() is none
+
   @walker = Walker.new(walked: @last_mark.walked)
   @wind = @last_mark.wind
   @fair_wind = @last_mark.wind
@@ -174,6 +193,7 @@ pub fn Crossing.go_back(edit self) {
   @poised_ticks = @last_mark.poised_ticks
   @went_back_to = @ticks
   @flown = proof_only([])
+  @trail = proof_only(@trail[..@ticks + 1])
 }
 
 // What reaching the far platform is worth: 10 a meter, 10 more for each that was walked with poise,

@@ -202,6 +202,44 @@ test "from every mark in turn, going back brings the gusts that the try had from
   }
 }
 
+// What a player can tell of one moment of a crossing.
+type Seen { walked: Int, flags: Signal? }
+
+fn Crossing.seen(self) -> Seen { Seen { walked: @walker.walked, flags: @wind.flags() } }
+
+// Plays until the clock reads `until`, and stands still for one `spell` of ticks in every three.
+// Returns what was seen after each tick.
+fn Crossing.walk_in_spells(edit self, spell: Int, until: Int) -> List<Seen> {
+  var player = SteadyPlayer.new(), seen = List<Seen>()
+  while @ticks < until and @outcome() is none {
+    @make_move(if spell > 0 and @ticks / spell % 3 == 0 { :stand } else { :walk })
+    if steady_move(edit player, self) is some(move) { @make_move(move) }
+    @tick()
+    seen.push(@seen())
+  }
+
+  seen
+}
+
+test "the same walk after going back meets the same gusts in the same places, from calm" (
+  seed: u64,
+  later: u8,
+  spell: u8,
+  lengths: [u16; 3],
+) {
+  set_time_limit(120s)
+  var crossing = Crossing.new(8 - Int(later % 8), seed), unbroken = copy crossing
+  first_try = [crossing.seen()] + unbroken.walk_in_spells(Int(spell), until: 2100)
+  for length in lengths {
+    from = crossing.ticks + 1
+    seen = crossing.walk_in_spells(Int(spell), until: crossing.ticks + Int(length % 700))
+    expect seen == first_try[from..from + seen.size]
+
+    crossing.go_back()
+    expect crossing.seen() == first_try[crossing.ticks] and crossing.wind.flags() is none
+  }
+}
+
 test "a steady walker gets across from any mark" (seed: u64, later: u8, mark: u8, habit: Habit) {
   set_time_limit(120s)
   var crossing = Crossing.new(8 - Int(later % 8), seed)
