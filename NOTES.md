@@ -1,13 +1,7 @@
 # Notes
 
 ## Open questions about the spec
-- **What should G do at a mark that was reached with the flags up?** The ticket says that the wind
-  takes up from where it was. But then a gust would push a walker with a centered pole after less
-  than two seconds' warning, or none, and a steady walker often falls. That breaks rules 1 and 2. So
-  at those marks, that gust starts over from its warning. The gusts and their order are the same, but
-  they come up to 8 s later in the walk. At a mark that was reached in calm, the wind is just as it was.
-- Has a mark been reached if the walker falls in the very step that arrives at it? Here it has, so a
-  fall "at 15 m" always goes back to 15 m.
+None.
 
 ## Rules that must always hold
 1. I never get a gust that a steady walker couldn't survive with this slow pole.
@@ -23,7 +17,7 @@
 10. Practice differs in play only by speed: the same taps at the same moments of game time give the
     same lean.
 11. A crossing in which I went back never sets a best, earns a medal or opens a rope.
-12. Going back gives me that try's gusts again, in the same order.
+12. If I walk the same way after G, I meet the same gusts at the same places.
 
 ## Other rules that a player would notice
 - One tap starts the walker stepping and "stand still" stops that, because a terminal stops repeating
@@ -39,19 +33,25 @@
 - A frame counts as seen once it has been written, so a frozen terminal stops the game only when the
   buffers on the way to it are full. Locally that's a frame or two with scenery, and a second or more
   with silhouettes. A network's buffers may hold a whole fall.
-- After a start from the board, or going back to a mark, the walker waits for a key. A retry or the
+- After a start from the board, or going back, the walker waits for a key. A retry or the
   next rope starts at once, with three seconds of calm.
 - A retry starts the same rope from its beginning, at the same speed and in a new wind, and costs no
   points. A wind depends only on the sitting's seed, the rope and which try at it this is. A start
   from the board is a first try, and going back isn't a new one.
-- There's a mark every 5 m, from 0 up to but not including the far platform. After a fall, G goes back
-  to the last one reached, as often as you like. At any other time it does nothing, even in a pause.
-- Going back stands the walker upright and still, with a centered pole and rested arms. Time and poise
-  are as they were on arriving at the mark, however long the walker then stood there. From then on
+- There's a mark every 5 m, from 0 up to but not including the far platform. One counts even if it's
+  reached in the very step of a fall. G works after a fall, as often as you like. At any other time it
+  does nothing, even in a pause.
+- Whether a mark was reached in calm goes by the moment of arriving, however long the walker then
+  stood there. The flags count as up from the tick in which they lift. A walker is between steps at
+  each half meter, whether standing or walking on.
+- After G, the same place serves until the walker steps onto a mark, even one that was reached before.
+  Being set down on a mark isn't reaching it.
+- Going back stands the walker upright and still, with a centered pole and rested arms. From then on
   it's practice, retries included, and a fall at full speed stays in FALLS.
 - Coming back to the board from practice selects the rope just practiced, even if it's locked.
   Otherwise the highest open one is selected.
-- A crossing is at full speed even if it was paused, or slowed by a terminal that couldn't keep up.
+- A crossing is at full speed even if it was paused, suspended, or slowed by a terminal that couldn't
+  keep up.
 - The first rope is 20 m and each adds 5 m. On the eighth, every gust has a strength of 3.
 - The banner names that crossing's medal, and the board names the best's. NEW BEST is for a first or
   a strictly higher score, and not if another game has meanwhile saved one as high. A game learns of

@@ -25,7 +25,7 @@ Any rope can be practiced, in the same winds at half speed, and practice records
 | ↑ or W | Step forward, and keep stepping |
 | ↓ or S | Stand still, once this step is done |
 | R, Space or Enter | Retry after a fall, or go on from the far platform |
-| G | After a fall, go back to the last 5 m mark, and practice from there |
+| G | After a fall, go back to the last 5 m mark or a little before it, and practice from there |
 | B | Return to the board, unless you're under way |
 | P, Q | Pause, quit |
 
@@ -37,10 +37,11 @@ unit of strength, and each takes one notch of the pole, into the wind, to balanc
 the wind row says BRACE, with 0.8 s to go. When the gust is about to die away, the flags sag and the
 row says RELEASE, which is the time to bring the pole back. Don't set off in a gust of 3.
 
-G gives you another go at the stretch that threw you. You wait at the last mark that you reached,
-upright and rested, with the time and poise that you had there, and meet the same gusts again. If the
-flags were up at that mark, that gust starts over, so that you get its whole warning. From then on
-it's practice, and so is a retry. Coming back from practice, the board has that rope selected.
+G gives you another go at the stretch that threw you. You wait at the last mark that you reached, or
+if the flags were up there, at the last moment before they lifted at which you were between steps. So
+you start in calm, upright and rested, with the time and poise that you had then. Walk the same way,
+and you meet the same gusts in the same places. From then on it's practice, and so is a retry. Coming
+back from practice, the board has that rope selected.
 
 A finished crossing scores 10 a meter, 10 more for each meter walked within 5° of upright, and 10
 for each second under a par of two seconds a meter. It earns bronze, silver from 24 points a meter,
@@ -59,7 +60,7 @@ happens in the game. Which key does what, and what ends up on the screen, are on
   its 40 ms beats (80 ms in practice). It waits while the terminal is known to be backed up, and
   while the screen is too small, nothing in the crossing changes.
 - **Fair warning.** Whenever the wind pushes you, the flags have signaled that direction, and at
-  least that strength, for the last two seconds. After you go back to a mark, you get those two
+  least that strength, for the last two seconds. After you go back, you get those two
   seconds afresh. A gust does reach the strength that was signaled, and the next gust never cuts a
   warning, a blow or a lull short. The countdown and the flags' sag are only tested.
 - **Nothing unseen.** While you stand, all that tips you is your lean, the pole and the wind. Walking
@@ -76,14 +77,14 @@ happens in the game. Which key does what, and what ends up on the screen, are on
 - **Retrying.** After a fall, a retry starts the same rope again at the same speed. After a finish,
   going on starts the next, longer rope, or from the eighth or from practice, returns to the board.
   You always start a rope upright and in calm air.
-- **Going back.** It does nothing except after a fall. Then you wait, in practice, at the last 5 m
-  mark that you reached. You're upright, still and rested, with the pole centered, and have the time
-  and poise that you had on arriving there. A crossing in which you went back sets no best. That a
-  later retry gets the wind it would have had anyway is only tested.
-- **The same wind.** Going back puts the wind back as it was at the mark, or if the flags were up, as
-  it was when they lifted. Nothing that you do changes the wind. That the same gusts then follow is
-  only tested. **They may come farther along the rope, and you can reach the platform before the one
-  that threw you** (see REVIEWS.md).
+- **Going back.** It does nothing except after a fall. Then you wait, in practice, at the last moment
+  in calm and between steps that you'd had when you last stepped onto a 5 m mark, or else at the start.
+  You're upright, still and rested, with the pole centered. A crossing in which you went back sets no
+  best. That a later retry gets the wind it would have had anyway is only tested.
+- **The same wind.** After going back, the place, the wind, the time and the poise are all those of
+  one moment that the crossing really had, and the flags are down. Each tick's wind follows from the
+  last tick's alone, whatever you do. That the same walk then meets the same gusts in the same places,
+  over a whole rope, is only tested.
 - **Honest bests.** You set a best only by finishing that rope at full speed, for those points, and
   every such finish counts. Any other best comes from the logbook. Full speed means any crossing that
   isn't practice, even one that was paused or that a slow terminal held up. Practice never turns into
@@ -109,7 +110,7 @@ and that it has to end settled, are only tested.
 
 ## What's only tested
 - That the steady walker finishes whole crossings, with no stops, with regular stops or with random
-  ones, and can do so by reading only the screen. Also that it gets across after going back to a mark.
+  ones, and can do so by reading only the screen. Also that it gets across after going back.
 - That no stops and starts fell it, as long as it doesn't set off during a gust of 3. A search looks
   for the worst timing, and finds no fall. **It does find one for a walker who keeps setting off at
   the worst moments in gusts of 3.** By chance that's very rare.

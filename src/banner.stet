@@ -13,13 +13,13 @@ fn lines_for(game: Game) -> List<Text> {
   match crossing.outcome() {
     some(:fell) => [
       "YOU FELL at {crossing.walker.walked / ticks_per_meter} of {crossing.meters()} m",
-      "Press G to go back to {crossing.mark_meters()} m and practice",
+      "Press G to go back to {crossing.checkpoint_meters()} m and practice",
       "Press R to try again, or B for the board",
     ]
     some(:across) => lines_on_platform(game)
     none if not game.is_paused => []
     none if crossing.went_back_to == crossing.ticks => [
-      "BACK AT {crossing.mark_meters()} m",
+      "BACK AT {crossing.checkpoint_meters()} m",
       step_out,
     ]
     none if crossing.ticks > 0 => ["PAUSED", "Press P to go on, or B for the board"]

@@ -1,12 +1,12 @@
 // One try at one rope: the walker, the wind, and how it's going.
 import ./gust { Signal }
-import ./walker { Side, Walker, degree, ticks_per_meter, ticks_per_second }
+import ./walker { Side, Walker, degree, step_ticks, ticks_per_meter, ticks_per_second }
 import ./wind { Level, Wind }
 
 // Walking with less lean than this earns points for poise.
 pub const poised_lean = 5 * degree
 
-// There's a mark to go back to every 5 m. This is in ticks of walking.
+// There's a mark every 5 m. This is in ticks of walking.
 const mark_spacing = 5 * ticks_per_meter
 
 pub type Move = slide(Side) | walk | stand
@@ -16,8 +16,11 @@ pub data Points { distance: Int, poise: Int, pace: Int }
 
 pub fn Points.total(self) -> Int { @distance + @poise + @pace }
 
-// How things stood as the walker arrived at a mark.
-type Mark { walked: Size = 0, ticks: Size = 0, poised_ticks: Size = 0, wind: Wind }
+// How things stood at one moment of a crossing.
+type Spot { walked: Size = 0, ticks: Size = 0, poised_ticks: Size = 0, wind: Wind }
+
+// In calm air and between steps, a walker with a centered pole has missed nothing of any warning.
+spec fn Spot.is_calm(self) -> Bool { @wind.flags() is none and @walked % 15 == 0 }
 
 pub type Crossing {
   pub readonly level: Level,
@@ -25,32 +28,32 @@ pub type Crossing {
   pub readonly wind: Wind,
   pub readonly ticks: Size = 0,
   poised_ticks: Size = 0,
-  // The wind as it last was with nothing of a warning missed. That's the wind itself in calm air,
-  // and otherwise the wind as the flags lifted.
-  fair_wind: Wind,
-  last_mark: Mark,
-  // The time that the clock was last put back to, if the walker has gone back to a mark.
+  // The latest moment at which the flags were down and the walker was between steps.
+  last_calm: Spot,
+  // Where going back leads, which is what `last_calm` was as the walker reached the last mark.
+  checkpoint: Spot,
+  // The time that the clock was last put back to, if the walker has gone back.
   pub readonly went_back_to: Size? = none,
   // What the flags showed before each tick since the start, or since going back.
   flown: ProofOnly<List<Signal?>> = proof_only([]),
   // How things stood at each tick on the clock, up to and including this one.
-  trail: ProofOnly<List<Mark>>,
+  trail: ProofOnly<List<Spot>>,
 }
   claim @trail.size == @ticks + 1 and identical(@trail[@ticks], @here())
-  claim @last_mark.ticks <= @ticks and identical(@trail[@last_mark.ticks], @last_mark)
+  claim @checkpoint.ticks <= @last_calm.ticks <= @ticks
+  claim identical(@trail[@last_calm.ticks], @last_calm)
+  claim identical(@trail[@checkpoint.ticks], @checkpoint)
   claim @wind.level == @level
   claim @flown.size == @ticks - (@went_back_to else 0)
   claim if @wind.gust is some(latest) and @wind.flags() is not none {
     @wind.age <= @flown.size
       and every age in 0..@wind.age { @flown[@flown.size - @wind.age + age] == latest.signal(age) }
   }
-  claim @fair_wind.level == @level and @fair_wind.is_fair_start_of(@wind)
-  claim @last_mark.wind.level == @level and @last_mark.wind.is_fair_to_join()
-  // **The last mark** is the last multiple of 5 m that was reached, short of the far platform.
-  claim @last_mark.walked % 150 == 0 and @last_mark.walked < 30 * meters_of(@level)
-  claim @last_mark.walked <= @walker.walked
-  claim @walker.walked < @last_mark.walked + 150
-    or @last_mark.walked + 150 >= 30 * meters_of(@level)
+  claim @last_calm.wind.level == @level and @last_calm.is_calm()
+  claim @checkpoint.wind.level == @level and @checkpoint.is_calm()
+  claim if @here().is_calm() { @last_calm.ticks == @ticks }
+  claim @checkpoint.walked <= @last_calm.walked <= @walker.walked
+  claim @checkpoint.walked < 30 * meters_of(@level)
   claim every method { old @went_back_to is none or @went_back_to is not none }
 
 // Whether the flags give this push's direction, and at least its strength.
@@ -62,15 +65,15 @@ spec fn warns_of(flags: Signal?, push: Int) -> Bool {
 
 pub fn Crossing.new(level: Level, seed: u64) -> Crossing {
   claim result.level == level and result.is_at_start()
-  claim identical(result.last_mark, Mark { wind: result.wind }) and result.poised_ticks == 0
+  claim identical(result.checkpoint, Spot { wind: result.wind }) and result.poised_ticks == 0
 
   wind = Wind.new(level, seed)
-  start = Mark { wind }
-  Crossing { level, wind, fair_wind: wind, last_mark: start, trail: proof_only([start]) }
+  start = Spot { wind }
+  Crossing { level, wind, last_calm: start, checkpoint: start, trail: proof_only([start]) }
 }
 
-spec fn Crossing.here(self) -> Mark {
-  Mark { walked: @walker.walked, ticks: @ticks, poised_ticks: @poised_ticks, wind: @wind }
+spec fn Crossing.here(self) -> Spot {
+  Spot { walked: @walker.walked, ticks: @ticks, poised_ticks: @poised_ticks, wind: @wind }
 }
 
 // Upright, still and rested, in calm air.
@@ -128,69 +131,60 @@ pub fn Crossing.tick(edit self) {
   // **The wind goes its own way,** whatever the walker does. So one that's put back to an earlier
   // moment brings the same gusts again.
   claim identical(@wind, (old @wind).after_tick())
-  claim identical(@fair_wind, @wind) or identical(@fair_wind, old @fair_wind)
-
   claim identical(@trail, old @trail + [@here()])
 
-  // A mark is noted on arrival, and then stays as it is until the next.
-  claim if @last_mark.walked == old @last_mark.walked {
-    identical(@last_mark, old @last_mark)
-  } else {
-    @last_mark.walked == @walker.walked
-      and @last_mark.ticks == @ticks
-      and @last_mark.poised_ticks == @poised_ticks
-      and identical(@last_mark.wind, @fair_wind)
+  // **The marks** are at each multiple of 5 m short of the far platform. Stepping onto one makes
+  // the latest calm moment the checkpoint, and nothing else moves that.
+  claim identical(@last_calm, if @here().is_calm() { @here() } else { old @last_calm })
+  claim {
+    walked = @walker.walked
+    is_at_mark = walked > old @walker.walked and walked % 150 == 0 and walked < 30 * @meters()
+    identical(@checkpoint, if is_at_mark { @last_calm } else { old @checkpoint })
   }
 
   @flown = proof_only(@flown + [@wind.flags()])
-  if @walker.is_stepping() and @walker.lean.abs() < poised_lean { @poised_ticks += 1 }
+  is_stepping = @walker.is_stepping()
+  if is_stepping and @walker.lean.abs() < poised_lean { @poised_ticks += 1 }
   @walker.tick(@wind.push())
   @wind.tick()
   @ticks += 1
 
-  if @wind.is_fair_to_join() { @fair_wind = @wind }
   walked = @walker.walked
-  if walked == @last_mark.walked + mark_spacing and walked < meters_of(@level) * ticks_per_meter {
-    @last_mark = Mark { walked, ticks: @ticks, poised_ticks: @poised_ticks, wind: @fair_wind }
-  }
-
-  here = Mark { walked, ticks: @ticks, poised_ticks: @poised_ticks, wind: @wind }
+  here = Spot { walked, ticks: @ticks, poised_ticks: @poised_ticks, wind: @wind }
   @trail = proof_only(@trail + [here])
+  if @wind.flags() is none and walked % step_ticks == 0 { @last_calm = here }
+  if is_stepping and walked % mark_spacing == 0 and walked < meters_of(@level) * ticks_per_meter {
+    @checkpoint = @last_calm
+  }
 }
 
-// Where the last mark that was reached is, in meters.
-pub fn Crossing.mark_meters(self) -> Int { @last_mark.walked / ticks_per_meter }
+// Where going back leads, in whole meters.
+pub fn Crossing.checkpoint_meters(self) -> Int { @checkpoint.walked / ticks_per_meter }
 
-// Upright, still and rested at the other's last mark, with that mark's wind, time and poise.
-pub spec fn Crossing.is_back_at_mark_of(self, other: Crossing) -> Bool {
-  mark = other.last_mark
+// Upright, still and rested at the other's checkpoint, with that moment's wind, time and poise.
+pub spec fn Crossing.is_back_at_checkpoint_of(self, other: Crossing) -> Bool {
   @level == other.level
-    and @went_back_to == mark.ticks
+    and @went_back_to == other.checkpoint.ticks
     and @walker is Walker { lean: 0, spin: 0, fatigue: 0, is_walking: false, .. }
     and @walker.pole.is_at_rest()
-    and @walker.walked == mark.walked
-    and @ticks == mark.ticks
-    and @poised_ticks == mark.poised_ticks
-    and identical(@wind, mark.wind)
-    and identical(@fair_wind, mark.wind)
-    and identical(@last_mark, mark)
+    and identical(@here(), other.checkpoint)
+    and identical(@last_calm, other.checkpoint)
+    and identical(@checkpoint, other.checkpoint)
 }
 
-// If the flags were up at the mark, that gust starts over from its warning. Taken up in the middle,
-// it would hit a centered pole unannounced.
 pub fn Crossing.go_back(edit self) {
-  claim @is_back_at_mark_of(old self)
+  claim @is_back_at_checkpoint_of(old self)
 
   // **The same gusts in the same places.** The place, the wind, the time and the poise are all
   // those of one moment that this crossing really had, and the flags were down then.
   claim @ticks <= old @ticks and identical(@here(), (old @trail)[@ticks])
   claim @wind.flags() is none
 
-  @walker = Walker.new(walked: @last_mark.walked)
-  @wind = @last_mark.wind
-  @fair_wind = @last_mark.wind
-  @ticks = @last_mark.ticks
-  @poised_ticks = @last_mark.poised_ticks
+  @walker = Walker.new(walked: @checkpoint.walked)
+  @wind = @checkpoint.wind
+  @ticks = @checkpoint.ticks
+  @poised_ticks = @checkpoint.poised_ticks
+  @last_calm = @checkpoint
   @went_back_to = @ticks
   @flown = proof_only([])
   @trail = proof_only(@trail[..@ticks + 1])

@@ -119,12 +119,14 @@ fn Crossing.walk_steadily_to(edit self, walked: Int) {
   }
 }
 
+// With this seed, the flags are up at 5 m and at 15 m, and down at 10 m.
 test "the mark is the last multiple of 5 m that was reached, and the platform is none" {
-  (walked, meters) = each((0, 0), (149, 0), (150, 5), (299, 5), (450, 15), (600, 15))
+  (walked, back) =
+    each((0, 0), (149, 0), (150, 60), (299, 60), (300, 300), (449, 300), (450, 405), (600, 405))
   var crossing = Crossing.new(1, 7)
   crossing.walk_steadily_to(walked)
   crossing.go_back()
-  expect crossing.walker == Walker.new(walked: 30 * meters) and crossing.mark_meters() == meters
+  expect crossing.walker == Walker.new(walked: back) and crossing.checkpoint_meters() == back / 30
 }
 
 test "a mark counts even if the walker falls on arriving at it" {
@@ -134,7 +136,7 @@ test "a mark counts even if the walker falls on arriving at it" {
   crossing.make_move(:walk)
   crossing.wind = Wind.new(1, 7)
   crossing.tick()
-  expect crossing.outcome() == :fell and crossing.mark_meters() == 5
+  expect crossing.outcome() == :fell and crossing.checkpoint_meters() == 5
 }
 
 test "time, poise and a calm wind go back to the arrival, however long the walker stood there" {
@@ -153,53 +155,19 @@ test "time, poise and a calm wind go back to the arrival, however long the walke
 }
 
 // With this seed, rope 8 has a gust blowing at 5 m, and another in its warning at 10 m.
-test "a gust that the flags were showing at the mark starts over from its warning" {
+test "from a mark with the flags up, going back is to the last calm moment between steps" {
   var crossing = copy practicing(8, seed: 7).crossing
   crossing.walk_steadily_to(each(150, 300))
   arrived = crossing
   expect arrived.wind.flags() is not none and arrived.wind.age > 0
 
   crossing.go_back()
-  expect crossing.wind.gust == arrived.wind.gust and crossing.wind.flags()?.phase == :coming(50)
-  expect crossing.ticks == arrived.ticks
-}
+  lifted = arrived.ticks - arrived.wind.age
+  expect lifted - 15 <= crossing.ticks < lifted and crossing.walker.walked % 15 == 0
+  expect crossing.wind.flags() is none
 
-// The next gusts to push, with the one that the flags are showing.
-fn gusts_ahead(from: Wind, count: Int) -> List<Gust?> {
-  var wind = copy from, gusts = List<Gust?>()
-  if wind.flags() is not none { gusts.push(wind.gust) }
-  while gusts.size < count {
-    wind.tick()
-    if wind.age == 0 { gusts.push(wind.gust) }
-  }
-
-  gusts
-}
-
-test "from every mark in turn, going back brings the gusts that the try had from there" (
-  seed: u64,
-  later: u8,
-) {
-  set_time_limit(120s)
-  var crossing = Crossing.new(1 + Int(later % 8), seed)
-  gusts = gusts_ahead(crossing.wind, 20)
-  var gusts_over = 0
-  for meters in 0..crossing.meters() by 5 {
-    var player = SteadyPlayer.new()
-    crossing.make_move(:walk)
-    while crossing.walker.walked < 30 * meters + 149 {
-      was_up = crossing.wind.flags() is not none
-      if steady_move(edit player, crossing) is some(move) { crossing.make_move(move) }
-      crossing.tick()
-      if was_up and crossing.wind.flags() is none and crossing.walker.walked <= 30 * meters {
-        gusts_over += 1
-      }
-    }
-
-    crossing.go_back()
-    expect crossing.walker.walked == 30 * meters
-    expect gusts_ahead(crossing.wind, 3) == gusts[gusts_over..gusts_over + 3]
-  }
+  crossing.walk_steadily_to(arrived.walker.walked)
+  expect crossing.wind.gust == arrived.wind.gust and crossing.wind.age == arrived.wind.age
 }
 
 // What a player can tell of one moment of a crossing.
@@ -237,6 +205,40 @@ test "the same walk after going back meets the same gusts in the same places, fr
 
     crossing.go_back()
     expect crossing.seen() == first_try[crossing.ticks] and crossing.wind.flags() is none
+  }
+}
+
+// The rule in a player's words. Returns the time to go back to from the mark at this meter.
+fn time_to_go_back_to(seen: [Seen], meters: Int) -> Int {
+  arrival = seen.find_where(moment => moment.walked == 30 * meters) else panic("it wasn't reached")
+  if seen[arrival].flags is none { return arrival }
+
+  last_calm = seen[..arrival].find_last_where(moment => moment.flags is none)
+  seen[..(last_calm else panic("it began in calm")) + 1].find_last_where(
+    moment => moment.walked % 15 == 0
+  ) else panic("it began between steps")
+}
+
+test "from every mark in turn, going back is to the right moment, with the gusts of the try" (
+  seed: u64,
+  later: u8,
+  spell: u8,
+) {
+  set_time_limit(120s)
+  var crossing = Crossing.new(1 + Int(later % 8), seed), unbroken = copy crossing
+  first_try = [crossing.seen()] + unbroken.walk_in_spells(Int(spell), until: 3000)
+  for meters in 0..unbroken.walker.walked / 30 - 4 by 5 {
+    last = first_try.find_where(moment => moment.walked == 30 * meters + 149) else panic("no end")
+    from = crossing.ticks + 1
+    expect crossing.walk_in_spells(Int(spell), until: last) == first_try[from..last + 1]
+
+    crossing.go_back()
+    expect crossing.ticks == time_to_go_back_to(first_try, meters)
+
+    // No mark has been reached since, so this leads to the same place.
+    _ = crossing.walk_in_spells(Int(spell), until: crossing.ticks + 14)
+    crossing.go_back()
+    expect crossing.ticks == time_to_go_back_to(first_try, meters)
   }
 }
 

@@ -2,6 +2,7 @@
 import ./crossing { Crossing, Move }
 import ./game { Game }
 import ./walker { degree, max_notches, notch, pole_delay, ticks_per_second }
+import ./wind { Wind }
 
 // The moves to make before each tick.
 pub type Script = List<List<Move>>
@@ -60,6 +61,14 @@ pub fn cross_for(points: Int, edit game: Game) {
 pub fn walk_upright_to(walked: Int, edit game: Game) {
   game.press(:move(:walk))
   while game.is_on_rope() and game.crossing.walker.walked < walked {
+    for move in taps_toward(0, game.crossing) { game.press(:move(move)) }
+    game.tick()
+  }
+}
+
+pub fn stand_upright_until(edit game: Game, is_time: fn(Wind) -> Bool) {
+  game.press(:move(:stand))
+  while game.is_on_rope() and not is_time(game.crossing.wind) {
     for move in taps_toward(0, game.crossing) { game.press(:move(move)) }
     game.tick()
   }

@@ -23,7 +23,7 @@ pub type Game {
   pub readonly mode: Mode = :board,
   // On the board, this is the first try at the selected rope, which has yet to begin.
   pub readonly crossing: Crossing,
-  // A crossing from the board or from a mark starts paused, so that it waits for the player.
+  // A crossing from the board or from a checkpoint starts paused, so that it waits for the player.
   pub readonly is_paused: Bool = true,
   pub readonly logbook: Logbook,
   // Whether the latest crossing to be finished set a best.
@@ -112,10 +112,10 @@ pub fn Game.press(edit self, command: Command) {
       and @logbook == old @logbook
   }
 
-  // **Going back** takes a fall. It waits at the mark in practice, and isn't a new try.
+  // **Going back** takes a fall. It waits at the checkpoint in practice, and isn't a new try.
   claim if command is :go_back {
     if (old @crossing).outcome() == :fell {
-      @crossing.is_back_at_mark_of(old @crossing)
+      @crossing.is_back_at_checkpoint_of(old @crossing)
         and @is_on_rope()
         and @is_paused
         and @mode is :practice

@@ -1,6 +1,6 @@
 // A Session runs the view with no terminal.
 import extra/tui { Frame }
-import ./expert { cross_for, fall_at, walk_upright_to }
+import ./expert { cross_for, fall_at, stand_upright_until, walk_upright_to }
 import ./gust { Phase, Signal, Strength }
 import ./logbook { Rope }
 import ./players { logbook_with, moments_of_play, practicing, waiting_on_rope, walk_to_the_end }
@@ -435,6 +435,49 @@ test "after a fall at 54 m, G brings back the gust that threw the walker, in the
   expect sitting.next_lifts(3) == [("left 3", 45), ("right 3", 51)]
   expect fall.contains("Press G to go back to 45 m") and screen.contains("BACK AT 45 m")
   expect screen.contains("45/55 m") and screen.lines()[1].trim() == "calm"
+}
+
+test "from a mark with the flags up, G returns to one calm place until another mark is reached" {
+  var sitting = fallen_at(22, practicing(8, seed: 7))
+  screen = sitting.play("g").text()
+  expect screen.contains("16/55 m") and screen.lines()[1].trim() == "calm"
+
+  fall_at(18, edit sitting.game)
+  expect sitting.play("g").text() == screen
+
+  // The second lifts at 22.97 m.
+  expect sitting.next_lifts(3) == [("left 3", 16), ("right 3", 22), ("right 3", 29)]
+
+  fall_at(37, edit sitting.game)
+  expect sitting.play("g").text().contains("35/55 m")
+}
+
+test "a mark that's reached again counts afresh" {
+  var sitting = fallen_at(8, waiting_on_rope(1, seed: 7))
+  expect sitting.play("g").text().contains("BACK AT 2 m")
+
+  // Waiting out the gust at 4 m brings the walker to the mark in calm.
+  walk_upright_to(120, edit sitting.game)
+  stand_upright_until(edit sitting.game, wind => wind.flags() is none)
+  fall_at(7, edit sitting.game)
+  expect sitting.play("g").text().contains("BACK AT 5 m")
+}
+
+test "going back to before a mark takes the time and poise back too" {
+  var sitting = fallen_at(8, waiting_on_rope(1, seed: 7))
+  expect sitting.play("g").text().contains("2/20 m       PRACTICE")
+  walk_upright_to(600, edit sitting.game)
+  expect sitting.play("").text().contains(" ACROSS! 560 points   PRACTICE\n")
+  expect sitting.game.logbook == Logbook.new() and not sitting.game.is_unsaved
+}
+
+test "a walker who stood until the flags lifted goes back to just before, for the whole warning" {
+  var sitting = Sitting.new(waiting_on_rope(1, seed: 7))
+  stand_upright_until(edit sitting.game, wind => wind.flags()?.phase == :coming(30))
+  fall_at(8, edit sitting.game)
+  screen = sitting.play("g").text()
+  expect screen.contains(" 0/20 m") and screen.lines()[1].trim() == "calm"
+  expect sitting.play(up, 80ms).text().lines()[1].trim() == "< GUST 1 in 2.0 s <"
 }
 
 test "going back from full speed is practice, which keeps the fall and records nothing" {

@@ -59,19 +59,6 @@ pub fn Wind.push(self) -> Force {
 
 pub fn Wind.flags(self) -> Signal? { (try @gust).signal(@age) }
 
-// Whether a walker who stepped into this wind now would get the whole of every gust's warning.
-pub fn Wind.is_fair_to_join(self) -> Bool { @flags() is none or @age == 0 }
-
-// Whether this is the other wind itself in calm air, or else has its gust at the start of the
-// warning.
-pub spec fn Wind.is_fair_start_of(self, other: Wind) -> Bool {
-  if other.flags() is none {
-    identical(self, other)
-  } else {
-    @age == 0 and @gust == other.gust and identical(@rng, other.rng)
-  }
-}
-
 fn Wind.is_gust_due(self) -> Bool {
   @age >= if @gust is some(latest) { latest.ticks() } else { opening_calm }
 }
