@@ -1,6 +1,8 @@
 // These tests play whole games through the real main, as processes that share a simulated disk.
 import extra/tui
-import server/scenarios { HostProcess, read_file, run_command, set_disk_fault, start_command, wait }
+import server/scenarios {
+  HostProcess, read_file, run_command, set_disk_fault, start_command, wait, write_file,
+}
 import ./crossing { Move }
 import ./expert { script_for }
 import ./logbook { Rope }
@@ -166,5 +168,27 @@ test "a slow save holds back the banner, and finishes even if the terminal is cl
 
     game.process.signal(:hup)
     expect game.process.wait_for_exit(5s) is not none and read_file("book") == logbook_text("560")
+  })
+}
+
+// What the game has written since it put the screen back.
+fn Running.last_words(self) -> Text {
+  output = @process.terminal_output()
+  pieces = output.split_text("\x1b[?1049l").list()
+  expect pieces.size == 2
+  pieces[1].trim()
+}
+
+test "Q saves a best that couldn't be saved at the finish" with scenarios {
+  set_time_limit(120s)
+  with_machine([], () => {
+    game = Running.new("--logbook d/l.json")
+    game.cross(1, 560)
+    expect game.shows("NOT SAVED")
+
+    write_file("d/letter", "")
+    game.press("q")
+    expect game.process.wait_for_exit(1s) == 0 and game.last_words() == ""
+    expect Running.new("--logbook d/l.json").shows("1 20 m 560 GOLD")
   })
 }
