@@ -61,6 +61,18 @@ fn run_on_screen(edit game: Game, file: Path) -> ui.Ending {
   ending
 }
 
+// Plays until the player quits or a signal arrives, and returns the exit code.
+fn play(edit game: Game, file: Path) -> u8 {
+  ending = run_on_screen(edit game, file) catch e {
+    return io.report(1, "tightrope: can't use the terminal: {e}")
+  }
+
+  match ending {
+    :quit => 0
+    :interrupted => 130  // as a shell reports Ctrl-C
+  }
+}
+
 pub fn main() -> u8 {
   options = cli.read<Options>("tightrope") catch e { return cli.report(e) }
   file = options.logbook?.path()
@@ -74,12 +86,5 @@ pub fn main() -> u8 {
   }
 
   var game = Game.new(options.seed else Random.bytes(8).load_le64(0), logbook)
-  ending = run_on_screen(edit game, file) catch e {
-    return io.report(1, "tightrope: can't use the terminal: {e}")
-  }
-
-  match ending {
-    :quit => 0
-    :interrupted => 130  // as a shell reports Ctrl-C
-  }
+  play(edit game, file)
 }

@@ -2,9 +2,10 @@
 import sockets { FakeSignals }
 import system { FakeDisk, FakeEnv, FakeLog, FakeStdin, FakeStdout }
 import tasks
-import unix { FakeTerminal }
+import unix { FakeTerminal, SignalKind }
 import extra/tui
-import ./players { waiting_on_rope }
+import ./expert { walk_upright_to }
+import ./players { logbook_with, waiting_on_rope }
 import ./walker { degree }
 
 fn env_with_home() -> FakeEnv {
@@ -187,4 +188,72 @@ test "with 256 colors, the gorge has no gray, and goes from a warm rim down to d
   expect not cliff.has(none) and Set.of(cliff).size >= 5
   expect cliff[..4].any(color => color is some((red, _, blue)) and red > blue)
   expect cliff[10..].has(some((0, 0, 1)))
+}
+
+type WayOut = keys(Text) | signal(SignalKind) | end_of_input
+
+// Each way to end a game, with the exit codes for when all is saved and when it isn't.
+const ways_out: List<(WayOut, u8, u8)> = [
+  (:keys("q"), 0, 1),
+  (:keys("\x03"), 130, 130),
+  (:signal(:term), 130, 130),
+  (:signal(:hup), 130, 130),
+  (:signal(:int), 130, 130),
+  (:end_of_input, 130, 130),
+]
+
+// Plays on with these keys, and leaves. Returns the exit code.
+fn play_and_leave(take game: Game, keys: Str, way: WayOut) -> u8 {
+  Env.vars["NO_COLOR"] = "1"
+  Stdin.after(200ms, keys)
+  match way {
+    :keys(last_keys) => Stdin.after(300ms, last_keys)
+    :signal(signal) => Signals.after(300ms, signal)
+    :end_of_input => Stdin.stays_open = false
+  }
+
+  code = play(edit game, "d/l.json")
+  expect Terminal.mode is :normal
+  expect Signals.exit_signal == if way is :signal(signal) { some(signal) } else { none }
+  code
+}
+
+type Shelf = empty | shared | missing | damaged | full
+
+test "however and wherever the game is left, an unsaved best is saved or else reported" {
+  set_time_limit(120s)
+  run_as_written()
+  (way, saved_code, unsaved_code) = ways_out[each(0..ways_out.size)]
+  shelf = each(Shelf.all)
+  if shelf is not :missing { io.make_folders("d") }
+  if shelf is :shared { _ = logbook_file.save("d/l.json", logbook_with([480, 650])) }
+  if shelf is :damaged { io.save("d/l.json", "oops") }
+  if shelf is :full { Fs.free_bytes = 0 }
+  files = copy Fs.files
+
+  // The finish is over, so its own try at saving won't come again.
+  var game = waiting_on_rope(1, seed: 7)
+  walk_upright_to(600, edit game)
+  game.tick()
+
+  // The player leaves from the platform, the board or the next rope.
+  code = play_and_leave(game, each("x", "b", " "), way)
+  if shelf is :empty | :shared {
+    bests = if shelf is :shared { logbook_with([560, 650]) } else { logbook_with([560]) }
+    expect logbook_file.load("d/l.json") == bests and Log.lines.is_empty() and code == saved_code
+  } else {
+    expect Log.lines is [line] and line.contains("weren't saved") and line.contains("d/l.json")
+    expect Fs.files == files and code == unsaved_code
+  }
+}
+
+test "with nothing unsaved, leaving writes nothing and says nothing" {
+  run_as_written()
+  (way, saved_code, _) = ways_out[each(0..ways_out.size)]
+  io.make_folders("d")
+  changes = Fs.changes_tried
+
+  // Its logbook has a best, which is no longer in the file.
+  expect play_and_leave(waiting_on_rope(2), each("b", "w"), way) == saved_code
+  expect Fs.changes_tried == changes and Log.lines.is_empty()
 }
