@@ -18,6 +18,7 @@ None.
     same lean.
 11. A crossing in which I went back never sets a best, earns a medal or opens a rope.
 12. If I walk the same way after G, I meet the same gusts at the same places.
+13. Quitting never drops a best without telling me.
 
 ## Other rules that a player would notice
 - One tap starts the walker stepping and "stand still" stops that, because a terminal stops repeating
@@ -63,7 +64,10 @@ None.
 - A save fails if the logbook's folder is missing, if the logbook has been damaged since the start, or
   if another game holds it for two seconds. NOT SAVED shows on the far platform and on the board
   until a save works. Any finish tries again, even one in practice, and saves the bests from earlier
-  crossings at full speed. Quitting doesn't try again.
+  crossings at full speed.
+- SIGINT, SIGQUIT and a closed terminal try the last save too. After a signal the game has six seconds
+  to end, and the save gives up at five. On a terminal that stays frozen, a signal still tries the
+  save, but the screen can't be put back and nothing is said.
 - An empty file counts as a damaged logbook. With no HOME and no `--logbook`, the game exits with 1.
 - The pace score drops any part of a second from the time, so 39.9 s is one second under a par of 40.
 - A lean of 30° on the very last step is a fall.

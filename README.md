@@ -48,8 +48,10 @@ for each second under a par of two seconds a meter. It earns bronze, silver from
 and gold from 27. SCORE is the sum of your bests.
 
 A best is saved in the logbook as you reach the platform, and several games can share one logbook.
-If a save fails, the game says NOT SAVED, and tries again at the next finish. If the logbook is
-damaged or unreadable at the start, the game names it, leaves it alone and exits with 1.
+If a save fails, the game says NOT SAVED, and tries again at the next finish, and once more when you
+quit, by Q, Ctrl-C or a signal. If that fails too, it says so on standard error, and Q exits with 1.
+If the logbook is damaged or unreadable at the start, the game names it, leaves it alone and exits
+with 1.
 
 ## What's proved
 The game moves in ticks of 0.04 s, and the times below are on its clock. The proofs are about what
@@ -94,6 +96,9 @@ happens in the game. Which key does what, and what ends up on the screen, are on
   bests with a logbook that a game wrote, it keeps the higher on every rope. Nothing but a save
   writes a file. The rest is only tested: loading the logbook at the start, passing the bests to and
   from a save, and getting them safely onto the disk.
+- **No best is dropped in silence.** A new best counts as unsaved until a save is noted. If the game
+  ends with one unsaved, it reports that, and doesn't exit with 0. That each way of quitting tries the
+  save first, and the report's words, are only tested.
 - **Practice differs only in speed.** A rope from the board starts the same either way. The same keys
   at the same moments of game time then give the same walk in the same wind, through falls, retries
   and going back too. Practice adds no best and no fall.
@@ -119,7 +124,7 @@ and that it has to end settled, are only tested.
 - The board, the banners, BRACE and RELEASE, that the flags point, and the gorge's 256 colors.
 - Saving, on a simulated disk: that a best is saved before its banner shows, that a kill, a power cut
   or a failing disk leaves the old logbook or the new one, and that games which save at once keep
-  each other's bests. So are NOT SAVED, and refusing a damaged logbook.
+  each other's bests. So are NOT SAVED, the save on quitting, and refusing a damaged logbook.
 - The feel: how fast you topple, the wobble, tired arms, windier ropes and the score, and that the
   wind never stalls.
 - That a seed gives the same winds each time, however a rope is reached.

@@ -50,6 +50,9 @@ pub type Game {
   // **No best is lost or lowered,** and only a tick or a save changes any.
   claim every method { @logbook.keeps(old @logbook) }
   claim every method except [tick, note_save] { @logbook == old @logbook }
+  claim every method except [note_save] {
+    if old @is_unsaved { @is_unsaved }
+  }
   claim every method except [tick] { @falls == old @falls }
   // **One speed from start to end,** unless the walker goes back after a fall. Practice can't turn
   // into a real crossing along the way.

@@ -21,7 +21,7 @@ claim never uses crossing.Crossing.tick except [Game.tick]
 
 // The logbook has one way out, and other games' bests have one way in.
 claim never uses files except [files.read, logbook_file.save]
-claim never uses Game.note_save except [view.play]
+claim never uses Game.note_save except [view.play, save_before_leaving]
 
 // Cross a gusty gorge on a tightrope.
 data Options {
@@ -31,8 +31,19 @@ data Options {
 
 Options is cli.Cli
 
-// How long the program has to finish after a signal such as SIGTERM.
-const time_to_stop = 5s
+// How long the program has to finish after a signal such as SIGTERM. A save gives up 5 s after the
+// signal, and there has to be time left to say so.
+const time_to_stop = 6s
+
+fn save_before_leaving(edit game: Game, file: Path) {
+  claim logbook_file.save.calls.size == if old game.is_unsaved { 1 } else { 0 }
+  claim before logbook_file.save(_, saved) { saved == old game.logbook }
+  claim game.is_unsaved == (logbook_file.save returned none)
+
+  if game.is_unsaved and logbook_file.save(file, game.logbook) is some(found) {
+    game.note_save(found)
+  }
+}
 
 // Takes over the terminal, runs the view until it ends, and then puts the terminal back.
 fn run_on_screen(edit game: Game, file: Path) -> ui.Ending {
@@ -43,34 +54,53 @@ fn run_on_screen(edit game: Game, file: Path) -> ui.Ending {
   }
 
   options = ui.Options { uses_mouse: false }
-  (ending, received) = terminal.full_screen(time_to_stop, screen => with ScreenIo = screen.io() {
+  (how, received) = terminal.full_screen(time_to_stop, screen => with ScreenIo = screen.io() {
     with Output = Backlog.new(), ScreenIo = WatchedScreen {} {
-      ui.run(edit game, options, (edit draft, edit provider) => with ui.View = edit provider {
-        view.show(
-          edit draft,
-          look,
-          is_backed_up: Output.is_backed_up(),
-          save: logbook => logbook_file.save(file, logbook),
-        )
-      })
+      ending = ui.run(
+        edit game,
+        options,
+        (edit draft, edit provider) => with ui.View = edit provider {
+          view.show(
+            edit draft,
+            look,
+            is_backed_up: Output.is_backed_up(),
+            save: logbook => logbook_file.save(file, logbook),
+          )
+        },
+      )
+
+      // Once the terminal is put back, Ctrl-C or a signal would cut this short without a word.
+      save_before_leaving(edit game, file)
+      ending
     }
   })
 
   // If a signal stopped the program, it exits by that signal once main has returned.
   if received is some(signal) { Signals.exit_with_signal(signal) }
-  ending
+  how
 }
 
 // Plays until the player quits or a signal arrives, and returns the exit code.
 fn play(edit game: Game, file: Path) -> u8 {
-  ending = run_on_screen(edit game, file) catch e {
-    return io.report(1, "tightrope: can't use the terminal: {e}")
+  // **Quitting never drops a best without a word.**
+  claim (report_unsaved called) == game.is_unsaved
+  claim if game.is_unsaved { result != 0 }
+
+  code: u8 = {
+    match run_on_screen(edit game, file) {
+      :quit => if game.is_unsaved { 1 } else { 0 }
+      :interrupted => 130  // as a shell reports Ctrl-C
+    }
+  } catch e {
+    io.report(1, "tightrope: can't use the terminal: {e}")
   }
 
-  match ending {
-    :quit => 0
-    :interrupted => 130  // as a shell reports Ctrl-C
-  }
+  if game.is_unsaved { report_unsaved(file) }
+  code
+}
+
+fn report_unsaved(file: Path) {
+  Log.line("tightrope: your new bests weren't saved in the logbook {file.display()}")
 }
 
 pub fn main() -> u8 {

@@ -218,6 +218,14 @@ fn play_and_leave(take game: Game, keys: Str, way: WayOut) -> u8 {
   code
 }
 
+// It's a tick past the finish, so that the finish's own try at saving won't come again.
+fn with_unsaved_best() -> Game {
+  var game = waiting_on_rope(1, seed: 7)
+  walk_upright_to(600, edit game)
+  game.tick()
+  game
+}
+
 type Shelf = empty | shared | missing | damaged | full
 
 test "however and wherever the game is left, an unsaved best is saved or else reported" {
@@ -231,13 +239,8 @@ test "however and wherever the game is left, an unsaved best is saved or else re
   if shelf is :full { Fs.free_bytes = 0 }
   files = copy Fs.files
 
-  // The finish is over, so its own try at saving won't come again.
-  var game = waiting_on_rope(1, seed: 7)
-  walk_upright_to(600, edit game)
-  game.tick()
-
   // The player leaves from the platform, the board or the next rope.
-  code = play_and_leave(game, each("x", "b", " "), way)
+  code = play_and_leave(with_unsaved_best(), each("x", "b", " "), way)
   if shelf is :empty | :shared {
     bests = if shelf is :shared { logbook_with([560, 650]) } else { logbook_with([560]) }
     expect logbook_file.load("d/l.json") == bests and Log.lines.is_empty() and code == saved_code
@@ -256,4 +259,26 @@ test "with nothing unsaved, leaving writes nothing and says nothing" {
   // Its logbook has a best, which is no longer in the file.
   expect play_and_leave(waiting_on_rope(2), each("b", "w"), way) == saved_code
   expect Fs.changes_tried == changes and Log.lines.is_empty()
+}
+
+// A terminal that's frozen for good would never return from a write, so by then it's too late.
+type StuckTerminal { from: MonotonicTime }
+
+StuckTerminal is Stdout {
+  forward write_unbuffered, flush
+
+  fn write(self, data: [u8]) {
+    if Clock.monotonic() >= @from { expect Fs.files.has("d/l.json") }
+    Stdout.write(data)
+  }
+}
+
+test "after a signal, the last save doesn't wait for the terminal, which is still put back" {
+  run_as_written()
+  io.make_folders("d")
+  with Stdout = StuckTerminal { from: Clock.monotonic() + 300ms } {
+    _ = play_and_leave(with_unsaved_best(), "x", :signal(:term))
+  }
+
+  expect Stdout.out.contains("\x1b[?2004l") and Stdout.out.contains("\x1b[?25h")
 }

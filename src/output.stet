@@ -1,6 +1,7 @@
 // Keeps track of whether the terminal has taken all that was drawn. term_ui waits only half a
 // second for that, and then its timers beat on with no frames between them.
 import screen_io { ScreenIo }
+import tasks
 
 pub shared port Output = Backlog { start_draw, finish_draw, is_backed_up }
 
@@ -18,7 +19,13 @@ pub fn Backlog.is_backed_up(self) -> Bool { @unfinished_draws > 0 }
 pub data WatchedScreen {}
 
 pub WatchedScreen is ScreenIo {
-  forward size, palette, is_full_screen, hold, release, write, read, wait_for_resize, suspend
+  forward size, palette, is_full_screen, hold, release, read, wait_for_resize, suspend
+
+  // After a signal, term_ui would block here on a frozen terminal, ahead of the last save. It only
+  // turns off its modes, which `terminal.full_screen` does again.
+  fn write(self, text: Str) {
+    if not tasks.is_canceled() { ScreenIo.write(text) }
+  }
 
   fn draw(self, text: Str) -> ScreenIo.draw {
     Output.start_draw()

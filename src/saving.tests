@@ -192,3 +192,32 @@ test "Q saves a best that couldn't be saved at the finish" with scenarios {
     expect Running.new("--logbook d/l.json").shows("1 20 m 560 GOLD")
   })
 }
+
+test "Q says that a best wasn't saved, once the screen is put back" with scenarios {
+  set_time_limit(120s)
+  with_machine([], () => {
+    game = Running.new("--logbook d/l.json")
+    game.cross(1, 560)
+    game.press("q")
+    expect game.process.wait_for_exit(1s) == 1
+    expect game.last_words().contains("bests weren't saved in the logbook d/l.json")
+  })
+}
+
+test "a signal during a very slow save leaves the best in the logbook, or says that it isn't"
+    with scenarios {
+  set_time_limit(120s)
+  (sync_time, is_saved) = each((3s, true), (20s, false))
+  with_machine([], () => {
+    game = Running.new()
+    set_disk_fault(:slow(sync_time))
+    game.cross(1, 560)
+    game.process.signal(:term)
+    expect game.process.wait_for_exit(10s) == 143
+    if is_saved {
+      expect read_file("book") == logbook_text("560")
+    } else {
+      expect game.last_words().contains("bests weren't saved in the logbook book")
+    }
+  })
+}
