@@ -93,17 +93,19 @@ test "the walker doesn't fall while the terminal is frozen" {
 
 const end_of_frame = "\x1b[?2026l"
 
-// Plays the program's output on a terminal emulator, and returns this row of each frame.
-fn rows_shown(row: Size) -> List<Text> {
-  var pane = tui.Pane.new(80, 24, 0), rows = List<Text>()
+// Plays the program's output on a terminal emulator, and returns each frame that shows the rope.
+fn screens_shown() -> List<Text> {
+  var pane = tui.Pane.new(80, 24, 0), screens = List<Text>()
   for frame in Stdout.out.utf8_lossy().split_text(end_of_frame) {
     _ = pane.push("{frame}{end_of_frame}".bytes)
     screen = pane.frame(0).text()
-    if screen.contains("LEAN") { rows.push(screen.lines()[row]) }
+    if screen.contains("LEAN") { screens.push(screen) }
   }
 
-  rows
+  screens
 }
+
+fn rows_shown(row: Size) -> List<Text> { screens_shown().map(screen => "{screen.lines()[row]}") }
 
 // What the lean gauge should read at each tick of a walk with no taps, from the start to the fall.
 fn true_readings(seed: u64) -> List<Text> {
@@ -281,4 +283,29 @@ test "after a signal, the last save doesn't wait for the terminal, which is stil
   }
 
   expect Stdout.out.contains("\x1b[?2004l") and Stdout.out.contains("\x1b[?25h")
+}
+
+// The fake terminal comes back from Ctrl-Z at once, as if the player had typed `fg`.
+const ctrl_z = "\x1a"
+
+test "after Ctrl-Z at a lean of about 10 degrees, the crossing is paused there until P" {
+  run_as_written()
+  Env.arguments = ["--seed", "7"]
+  Env.vars["NO_COLOR"] = "1"
+  (start, beat) = each((" ", 40ms), ("t", 80ms))
+  Stdin.after(20ms, start)
+  Stdin.after(60ms, "wd")
+  Stdin.after(60ms + beat * 69, ctrl_z)
+  Stdin.after(9s, "p")
+  Stdin.after(9s + beat * 2, "q")
+  expect main() == 0
+
+  screens = screens_shown()
+  paused = screens.find_where(screen => screen.contains("PAUSED")) else panic("it never paused")
+  (before, after) = (screens[paused - 1].lines(), screens[paused].lines())
+  expect before[21].contains(" 10.") and after[21] == before[21] and after[0] == before[0]
+  expect after[0].contains("FALLS 0") and not screens.any(screen => screen.contains("YOU FELL"))
+  expect screens.last() is some(last)
+    and not last.contains("PAUSED")
+    and not last.contains(after[21])
 }
