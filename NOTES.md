@@ -19,6 +19,7 @@ None.
 11. A crossing in which I went back never sets a best, earns a medal or opens a rope.
 12. If I walk the same way after G, I meet the same gusts at the same places.
 13. Quitting never drops a best without telling me.
+14. Coming back from Ctrl-Z, nothing moves on the rope until I press a key.
 
 ## Other rules that a player would notice
 - One tap starts the walker stepping and "stand still" stops that, because a terminal stops repeating
@@ -73,6 +74,7 @@ None.
 - A lean of 30° on the very last step is a fall.
 - Any key that plays also ends a pause. A screen that's too small pauses the game, and no key plays
   until there's room again.
-- If the terminal can't keep up, or after Ctrl-Z, the game loses that time and doesn't catch up. It
-  goes on without a pause, and keys that were tapped at a frozen screen count.
+- If the terminal can't keep up, or the game is stopped by a signal from outside and not by Ctrl-Z, it
+  loses that time and doesn't catch up. It goes on without a pause, and keys that were tapped at a
+  frozen screen count. Keys that arrive along with Ctrl-Z, behind it, are dropped.
 - Worn-out arms never cause a fall by themselves. Ten seconds of walking rests them fully.

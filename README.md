@@ -28,6 +28,7 @@ Any rope can be practiced, in the same winds at half speed, and practice records
 | G | After a fall, go back to the last 5 m mark or a little before it, and practice from there |
 | B | Return to the board, unless you're under way |
 | P, Q | Pause, quit |
+| Ctrl-Z | Suspend the game. After `fg`, the crossing is paused |
 
 You fall at 30°. Slide the pole away from your lean, early and gently, and bring it back before
 you're upright. Walking wobbles you, and standing tires your arms, which slows the pole.
@@ -130,6 +131,7 @@ and that it has to end settled, are only tested.
 - That a seed gives the same winds each time, however a rope is reached.
 - That the game notices a terminal that has stopped taking output, and so sends it every lean. **It
   can't notice frames that wait in a buffer on the way**, as over SSH (see NOTES.md).
+- That a crossing comes back paused from Ctrl-Z.
 - Which key does what, and that the timer keeps to the real clock while a key is held.
 
 ## The code

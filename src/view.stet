@@ -84,6 +84,12 @@ fn play(
 
   if is_pressed_in_either_case(:char('q')) { ui.quit() }
 
+  // This doesn't take Ctrl-Z, so term_ui goes on to suspend the program.
+  ui.intercept_keys(event => {
+    if event is :key(:char('z'), :ctrl) { game.pause() }
+    false
+  })
+
   // Beats that were missed aren't made up, since the player couldn't have seen those ticks.
   if ui.every("tick", game.mode.tick_time) {
     if not has_room {
