@@ -348,3 +348,39 @@ test "whatever the game is doing at Ctrl-Z, it stays just there, whatever was ty
   expect back.mode == left.mode and back.rope() == left.rope() and back.falls == left.falls
   expect back.is_paused == back.is_on_rope()
 }
+
+// Keys that leave a standing walker standing, each with the way that it slides the pole.
+const harmless_keys: List<(Text, Int)> = [
+  ("\x1b[D", -1),
+  ("\x1bOC", 1),
+  ("a", -1),
+  ("D", 1),
+  ("\x1b[B", 0),
+  ("r", 0),
+  ("x", 0),
+  ("\x0c", 0),
+]
+
+// Painting takes no simulated time, so this counts the runs of the view, each of which paints. If
+// keys that piled up during one frame made the next one dearer, a held key could stall the game.
+test "keys that arrive together cost no more painting than one does, and each of them counts" (
+  bursts: List<List<u8>>,
+) {
+  set_time_limit(120s)
+  run_as_written()
+  Env.vars["NO_COLOR"] = "1"
+  var game = waiting_on_rope(1), aim = 0
+  Stdin.after(1ms, "s")
+  for index, burst in bursts.first_items(4) {
+    keys = burst.map(choice => harmless_keys[choice % harmless_keys.size])
+    for (_, slide) in keys { aim = (aim + slide).clamp(-7, 7) }
+    Stdin.after(30ms * index + 5ms, keys.map(((code, _)) => code).join(""))
+  }
+
+  Stdin.after(130ms, "q")
+  expect play(edit game, "book") == 0
+  expect game.crossing.walker.pole.aim == aim and game.crossing.ticks == 3
+
+  // The first frame and the three ticks take two runs each, and each of the six reads up to three.
+  expect 8 < Output.is_backed_up.calls.size <= 8 + 6 * 3
+}
