@@ -77,4 +77,6 @@ None.
 - If the terminal can't keep up, or the game is stopped by a signal from outside and not by Ctrl-Z, it
   loses that time and doesn't catch up. It goes on without a pause, and keys that were tapped at a
   frozen screen count. Keys that arrive along with Ctrl-Z, behind it, are dropped.
+- A held key doesn't slow the game either, and costs no tap. The picture has no size limit, so a screen
+  that takes over 40 ms to paint slows the game, with or without a key held.
 - Worn-out arms never cause a fall by themselves. Ten seconds of walking rests them fully.

@@ -132,7 +132,8 @@ and that it has to end settled, are only tested.
 - That the game notices a terminal that has stopped taking output, and so sends it every lean. **It
   can't notice frames that wait in a buffer on the way**, as over SSH (see NOTES.md).
 - That a crossing comes back paused from Ctrl-Z.
-- Which key does what, and that the timer keeps to the real clock while a key is held.
+- Which key does what, and that the timer keeps to the real clock while a key is held, even in true
+  color at 480 by 135. Also that keys which pile up all count, and are painted together.
 
 ## The code
 | In src/ | What it has |
@@ -143,4 +144,5 @@ and that it has to end settled, are only tested.
 | logbook, logbook_file | The bests and medals, and the file that keeps them |
 | picture, camera, gorge, flags, figure | The picture |
 | gauges, banner, board | The text around it and over it, and the board |
-| view, output, main | The keys, the timer and the terminal |
+| keyboard, output | Reading the keys, and watching the terminal take each frame |
+| view, main | What each key does, the timer, and starting and quitting |

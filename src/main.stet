@@ -10,6 +10,7 @@ import terminal
 import extra/term_ui as ui
 import ./crossing
 import ./game { Game }
+import ./keyboard { KeyQueue, Keyboard, QueuedInput }
 import ./logbook_file
 import ./output { Backlog, Output, WatchedScreen }
 import ./picture { Look }
@@ -45,6 +46,23 @@ fn save_before_leaving(edit game: Game, file: Path) {
   }
 }
 
+fn run_view(edit game: Game, look: Look, file: Path) -> ui.Ending {
+  options = ui.Options { uses_mouse: false }
+  with Output = Backlog.new(), ScreenIo = WatchedScreen {} {
+    with Keyboard = KeyQueue.new(), ScreenIo = QueuedInput {} {
+      ui.run(edit game, options, (edit draft, edit provider) => with ui.View = edit provider {
+        view.show(
+          edit draft,
+          Keyboard.take_keys(),
+          look,
+          is_backed_up: Output.is_backed_up(),
+          save: logbook => logbook_file.save(file, logbook),
+        )
+      })
+    }
+  }
+}
+
 // Takes over the terminal, runs the view until it ends, and then puts the terminal back.
 fn run_on_screen(edit game: Game, file: Path) -> ui.Ending {
   look: Look = match terminal.palette(:output) {
@@ -53,26 +71,12 @@ fn run_on_screen(edit game: Game, file: Path) -> ui.Ending {
     :ansi16 | :no_color | :plain => :silhouettes
   }
 
-  options = ui.Options { uses_mouse: false }
   (how, received) = terminal.full_screen(time_to_stop, screen => with ScreenIo = screen.io() {
-    with Output = Backlog.new(), ScreenIo = WatchedScreen {} {
-      ending = ui.run(
-        edit game,
-        options,
-        (edit draft, edit provider) => with ui.View = edit provider {
-          view.show(
-            edit draft,
-            look,
-            is_backed_up: Output.is_backed_up(),
-            save: logbook => logbook_file.save(file, logbook),
-          )
-        },
-      )
+    ending = run_view(edit game, look, file)
 
-      // Once the terminal is put back, Ctrl-C or a signal would cut this short without a word.
-      save_before_leaving(edit game, file)
-      ending
-    }
+    // Once the terminal is put back, Ctrl-C or a signal would cut this short without a word.
+    save_before_leaving(edit game, file)
+    ending
   })
 
   // If a signal stopped the program, it exits by that signal once main has returned.

@@ -361,7 +361,7 @@ const harmless_keys: List<(Text, Int)> = [
   ("\x0c", 0),
 ]
 
-// Painting takes no simulated time, so this counts the runs of the view, each of which paints. If
+// Painting takes no simulated time, so this counts the runs of the view, any of which may paint. If
 // keys that piled up during one frame made the next one dearer, a held key could stall the game.
 test "keys that arrive together cost no more painting than one does, and each of them counts" (
   bursts: List<List<u8>>,

@@ -38,7 +38,7 @@ fn rgb_of(color: Color) -> Rgb {
 pub fn picture_on_screen(game: Game, size: (Int, Int), look: Look) -> Picture {
   var session = ui.Session.new(size), shown = copy game, picture = empty_picture(size, look)
   frame = session.render((edit provider) => with ui.View = edit provider {
-    view.show(edit shown, look, is_backed_up: false, save: _ => none)
+    view.show(edit shown, [], look, is_backed_up: false, save: _ => none)
   })
 
   for row, runs in frame.runs()[rows_above..size.1 - rows_below] {

@@ -44,18 +44,26 @@ const board_bindings: List<(Key, Choice)> = [
   (:char('t'), :practice),
 ]
 
-// This runs again after every key or timer, so it changes the game only inside a handler.
-// `is_backed_up` says that the terminal has yet to take the last frame. `save` adds bests to the
-// logbook's file, and returns what that held, or none if it failed.
-pub fn show(edit game: Game, look: Look, is_backed_up: Bool, save: fn(Logbook) -> Logbook?) {
+// This runs again after any input or timer, so it changes the game only inside a handler or for
+// `keys`, which are those typed since it last ran. `is_backed_up` says that the terminal has yet to
+// take the last frame. `save` adds bests to the logbook's file, and returns what that held, or none
+// if it failed.
+pub fn show(
+  edit game: Game,
+  keys: [Key],
+  look: Look,
+  is_backed_up: Bool,
+  save: fn(Logbook) -> Logbook?,
+) {
   ui.with_size((columns, rows) => {
     has_room = columns >= min_columns and rows >= min_rows
-    play(edit game, look, has_room, is_backed_up, save)
+    play(edit game, keys, look, has_room, is_backed_up, save)
   })
 }
 
 fn play(
   edit game: Game,
+  keys: [Key],
   look: Look,
   has_room: Bool,
   is_backed_up: Bool,
@@ -72,17 +80,10 @@ fn play(
   // **Nothing happens out of sight.** While the screen is too small, the crossing stays as it was.
   claim if not has_room { identical(game.crossing, old game.crossing) }
 
-  if has_room and game.mode is :board {
-    for (key, choice) in board_bindings {
-      if is_pressed_in_either_case(key) { game.choose(choice) }
-    }
-  } else if has_room {
-    for (key, command) in bindings {
-      if is_pressed_in_either_case(key) { game.press(command) }
-    }
+  for key in keys.map(key => without_case(key)) {
+    if key is :char('q') { return ui.quit() }
+    if has_room { press(edit game, key) }
   }
-
-  if is_pressed_in_either_case(:char('q')) { ui.quit() }
 
   // This doesn't take Ctrl-Z, so term_ui goes on to suspend the program.
   ui.intercept_keys(event => {
@@ -100,6 +101,9 @@ fn play(
       // The next frame waits for this, so a best that the banner shows is already safe.
       if game.is_save_due() and save(game.logbook) is some(found) { game.note_save(found) }
     }
+
+    // The view runs again after a handler, and only that run is shown.
+    return
   }
 
   if has_room and game.mode is :board {
@@ -108,6 +112,18 @@ fn play(
     ui.canvas((edit frame) => draw(edit frame, game, look))
   } else {
     ui.text("Paused. Make the terminal at least {min_columns} by {min_rows}, or press Q to quit.")
+  }
+}
+
+fn press(edit game: Game, key: Key) {
+  if game.mode is :board {
+    for (bound, choice) in board_bindings {
+      if key == bound { game.choose(choice) }
+    }
+  } else {
+    for (bound, command) in bindings {
+      if key == bound { game.press(command) }
+    }
   }
 }
 
@@ -130,6 +146,6 @@ fn draw(edit frame: Frame, game: Game, look: Look) {
 }
 
 // Caps Lock shouldn't cost anyone a fall.
-fn is_pressed_in_either_case(key: Key) -> Bool {
-  ui.is_pressed(key) or (key is :char(letter) and ui.is_pressed(:char(letter.upper_ascii())))
+fn without_case(key: Key) -> Key {
+  if key is :char(letter) { :char(letter.lower_ascii()) } else { key }
 }

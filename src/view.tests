@@ -2,6 +2,7 @@
 import extra/tui { Frame }
 import ./expert { cross_for, fall_at, stand_upright_until, walk_upright_to }
 import ./gust { Phase, Signal, Strength }
+import ./keyboard { KeyQueue }
 import ./logbook { Rope }
 import ./players { logbook_with, moments_of_play, practicing, waiting_on_rope, walk_to_the_end }
 import ./steady { Sight, SteadyPlayer }
@@ -12,23 +13,23 @@ const right = "\x1b[C"
 const up = "\x1b[A"
 const down = "\x1b[B"
 
-type Sitting { game: Game, session: ui.Session, look: Look = :painted }
+type Sitting { game: Game, session: ui.Session, queue: KeyQueue, look: Look = :painted }
 
 fn Sitting.new(take game: Game = waiting_on_rope(1), size: (Int, Int) = (80, 24)) -> Sitting {
-  var sitting = Sitting { game, session: ui.Session.new(size) }
+  var sitting = Sitting { game, session: ui.Session.new(size), queue: KeyQueue.new() }
   _ = sitting.render()
   sitting
 }
 
 fn Sitting.render(edit self) -> Frame {
   @session.render((edit provider) => with ui.View = edit provider {
-    show(edit @game, @look, is_backed_up: false, save: _ => none)
+    show(edit @game, @queue.take_keys(), @look, is_backed_up: false, save: _ => none)
   })
 }
 
 // Types the keys, lets that much time go by, and returns the screen.
 fn Sitting.play(edit self, keys: Str, time: Duration = tick_time) -> Frame {
-  @session.send_keys(keys)
+  _ = @queue.receive(keys, Clock.monotonic())
   _ = @render()
   @session.advance(time)
   @render()
@@ -122,14 +123,15 @@ test "taps don't slide the pole while the screen is too small to show it" {
   expect sitting.game.crossing.walker.pole.aim == 0
 }
 
+const all_keys: List<Text> = [left, right, up, down, "\r", "\t"]
+  + "adwsprgbtq ADWSPRGBTQ".char_list().map(letter => "{letter}")
+
 test "any keys can be played on a screen of any size" (columns: u8, rows: u8, choices: List<u8>) {
   var sitting =
     Sitting.new(each(Game.new(1), waiting_on_rope(1)), (Int(columns % 100), Int(rows % 40)))
   sitting.look = each(Look.all)
   for choice in choices.first_items(8) {
-    events = sitting.session.active_events()
-    sitting.session.send_event(events[choice % events.size])
-    expect sitting.play("").columns == columns % 100
+    expect sitting.play(all_keys[choice % all_keys.size]).columns == columns % 100
   }
 }
 
