@@ -384,3 +384,31 @@ test "keys that arrive together cost no more painting than one does, and each of
   // The first frame and the three ticks take two runs each, and each of the six reads up to three.
   expect 8 < Output.is_backed_up.calls.size <= 8 + 6 * 3
 }
+
+// Types the pieces with this gap between them, starting on the first rope, and returns the game.
+fn after_pieces(pieces: [Str], gap: Duration) -> Game {
+  Env.vars["NO_COLOR"] = "1"
+  var game = waiting_on_rope(1)
+  for index, piece in pieces { Stdin.after(10ms + gap * index, piece) }
+  Stdin.after(11ms + gap * (pieces.size - 1), "q")
+  expect play(edit game, "book") == 0
+  game
+}
+
+test "Left slides the pole one notch left, even if its code comes in two pieces" {
+  run_as_written()
+  (first, rest, gap) =
+    each(("\x1b", "[D", 60ms), ("\x1b", "[D", 100ms), ("\x1b[", "D", 300ms), ("\x1b", "OD", 100ms))
+  expect after_pieces([first, rest], gap).crossing.walker.pole.aim == -1
+}
+
+test "in a pause, a Down that comes in two pieces stands, and doesn't leave for the board" {
+  run_as_written()
+  game = after_pieces(["w", "p", "\x1b", "[B"], 100ms)
+  expect game.mode is :full_speed and not game.is_paused and not game.crossing.walker.is_walking
+}
+
+test "a typed D slides the pole right at once, even a second after the start of an arrow's code" {
+  run_as_written()
+  expect after_pieces([each("x", "\x1b", "\x1b[", "\x1bO"), "D"], 1s).crossing.walker.pole.aim == 1
+}
