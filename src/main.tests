@@ -412,3 +412,19 @@ test "a typed D slides the pole right at once, even a second after the start of 
   run_as_written()
   expect after_pieces([each("x", "\x1b", "\x1b[", "\x1bO"), "D"], 1s).crossing.walker.pole.aim == 1
 }
+
+test "an arrow in three pieces counts once, even if the terminal freezes among them" (
+  is_left: Bool,
+  gap: u8,
+  frozen_from: u8,
+  frozen_for: u8,
+) {
+  set_time_limit(120s)
+  run_as_written()
+  from = Clock.monotonic() + 5ms * Int(frozen_from)
+  with Stdout = FreezingTerminal { from, until: from + 8ms * Int(frozen_for) } {
+    game =
+      after_pieces(["s", "\x1b", "[", if is_left { "D" } else { "C" }], 2ms * min(Int(gap), 250))
+    expect game.crossing.walker.pole.aim == if is_left { -1 } else { 1 }
+  }
+}
