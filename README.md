@@ -30,6 +30,9 @@ Any rope can be practiced, in the same winds at half speed, and practice records
 | P, Q | Pause, quit |
 | Ctrl-Z | Suspend the game. After `fg`, the crossing is paused |
 
+A slow link can split an arrow's code into pieces. It still counts as that arrow if each piece comes
+within half a second of the last.
+
 You fall at 30°. Slide the pole away from your lean, early and gently, and bring it back before
 you're upright. Walking wobbles you, and standing tires your arms, which slows the pole.
 
@@ -131,7 +134,7 @@ and that it has to end settled, are only tested.
 - That a seed gives the same winds each time, however a rope is reached.
 - That the game notices a terminal that has stopped taking output, and so sends it every lean. **It
   can't notice frames that wait in a buffer on the way**, as over SSH (see NOTES.md).
-- That a crossing comes back paused from Ctrl-Z.
+- That a crossing comes back paused from Ctrl-Z, and that an arrow in pieces counts once.
 - Which key does what, and that the timer keeps to the real clock while a key is held, even in true
   color at 480 by 135. Also that keys which pile up all count, and are painted together.
 

@@ -7,9 +7,19 @@ import extra/tui { InputParser, Key }
 // As in term_ui, a longer paste is read in parts.
 const max_pending_bytes = 16 << 20
 
+// A slow link can split an arrow's code, and this is how long each piece may lag the last. The
+// parser waits only 50 ms, and would read the rest as letters.
+const longest_gap = 500ms
+
 pub shared port Keyboard = KeyQueue { receive, take_keys }
 
-pub type KeyQueue { parser: InputParser, last_arrival: MonotonicTime, keys: List<Key> = [] }
+pub type KeyQueue {
+  parser: InputParser,
+  last_arrival: MonotonicTime,
+  // The last bytes to arrive, if the parser has given up waiting for more of their code.
+  cut_short: List<u8> = [],
+  keys: List<Key> = [],
+}
 
 pub fn KeyQueue.new() -> KeyQueue {
   KeyQueue { parser: InputParser.new(max_pending_bytes), last_arrival: Clock.monotonic() }
@@ -21,25 +31,42 @@ pub fn KeyQueue.receive(edit self, bytes: [u8], now: MonotonicTime) -> List<u8> 
   var for_term_ui = List<u8>()
   if @parser.next_timeout() is some(timeout) and now - @last_arrival >= timeout {
     @parser.flush()
-    @sort_events(edit for_term_ui)
+    @cut_short = @sort_events(edit for_term_ui)
   }
 
-  if not bytes.is_empty() {
-    @last_arrival = now
-    @parser.push(bytes)
-    @sort_events(edit for_term_ui)
+  // Only an empty read shows that the rest is late. Bytes may have waited for a busy game.
+  if bytes.is_empty() {
+    if now - @last_arrival > longest_gap { @cut_short.clear() }
+    return for_term_ui
   }
 
+  if is_arrow_in_pieces(@cut_short, bytes[0]) { @parser.push(@cut_short) }
+  @cut_short.clear()
+  @last_arrival = now
+  @parser.push(bytes)
+  _ = @sort_events(edit for_term_ui)
   for_term_ui
 }
 
-fn KeyQueue.sort_events(edit self, edit for_term_ui: List<u8>) {
+// A 1 leads to an arrow with Shift or Ctrl, whose last byte mustn't count as a letter either.
+fn is_arrow_in_pieces(start: [u8], next: u8) -> Bool {
+  match start {
+    ['\x1b'] => next is '[' | 'O'
+    ['\x1b', '[' | 'O'] => next is 'A'..='D' | '1'
+    else => false
+  }
+}
+
+// Deals with each event that the parser has ready, and returns the code of the last.
+fn KeyQueue.sort_events(edit self, edit for_term_ui: List<u8>) -> List<u8> {
+  var code = List<u8>()
   while @parser.next() is some(event) {
+    code = copy @parser.last_bytes()
     match event {
       :key(key, :plain) => @keys.push(key)
-      :key(:char('l'), :ctrl) => for_term_ui = copy @parser.last_bytes()
+      :key(:char('l'), :ctrl) => for_term_ui = copy code
       :key(:char('c' | 'z'), :ctrl) => {
-        for_term_ui = copy @parser.last_bytes()
+        for_term_ui = copy code
 
         // What was typed behind it was meant for the shell.
         @parser = InputParser.new(max_pending_bytes)
@@ -47,6 +74,8 @@ fn KeyQueue.sort_events(edit self, edit for_term_ui: List<u8>) {
       else => {}
     }
   }
+
+  code
 }
 
 pub fn KeyQueue.take_keys(edit self) -> List<Key> { replace(edit @keys, []) }

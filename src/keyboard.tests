@@ -48,3 +48,35 @@ test "however arrows are split, each key counts once, as itself, as its last byt
     }
   }
 }
+
+test "after half a second, the start of a code no longer claims a letter" {
+  var line = Line.new(each(40, 80))
+  expect line.send(0, each("\x1b", "\x1b[", "\x1bO")) == [] and line.send(600, "D") == [:char('D')]
+}
+
+test "Alt with a letter, Shift with an arrow, and a paste do nothing, even in two pieces" {
+  (first, gap, rest) = each(
+    ("\x1b", 10, "d"),
+    ("\x1b", 100, "[1;2D"),
+    ("\x1b[", 100, "1;2D"),
+    ("\x1b[1;2", 100, "D"),
+    ("\x1b", 100, "[200~dd\x1b[201~"),
+    ("\x1b[200~dd\x1b", 100, "[201~"),
+  )
+  var line = Line.new()
+  expect line.send(0, first) == [] and line.send(gap, rest) == []
+  expect line.send(0, "a") == [:char('a')]
+}
+
+test "a held arrow counts each time, even if every read ends partway through a code" {
+  var line = Line.new()
+  expect line.send(0, "\x1b[D\x1b") == [:left] and line.send(100, "[D\x1b[") == [:left]
+  expect line.send(100, "D\x1b[D") == [:left, :left]
+}
+
+test "Ctrl-C and Ctrl-Z go to term_ui, and the keys behind them go nowhere" {
+  control = each("\x03", "\x1a")
+  var queue = KeyQueue.new()
+  expect queue.receive("a\x0c{control}q\x0c", Clock.monotonic()) == control.bytes
+  expect queue.take_keys() == [:char('a')]
+}
