@@ -81,5 +81,5 @@ None.
   that takes over 40 ms to paint slows the game, with or without a key held.
 - Esc does nothing, and a key within 50 ms of it is Alt and that key, which does nothing either. For half
   a second after Esc and `[` or `O`, a capital from A to D is an arrow, even if it was typed. That
-  half second ends at the game's next beat, so a busy game waits longer and never less.
+  half second ends only once the game is idle, so a busy game waits longer and never less.
 - Worn-out arms never cause a fall by themselves. Ten seconds of walking rests them fully.

@@ -11,6 +11,9 @@ const max_pending_bytes = 16 << 20
 // parser waits only 50 ms, and would read the rest as letters.
 const longest_gap = 500ms
 
+// A read that a timer cuts off sooner than this may have missed bytes that were waiting.
+const shortest_look = 5ms
+
 pub shared port Keyboard = KeyQueue { receive, take_keys }
 
 pub type KeyQueue {
@@ -88,15 +91,16 @@ pub QueuedInput is ScreenIo {
 
   // Any bytes, even none, make term_ui run the view.
   fn read(self, max_bytes: Size) -> ScreenIo.read {
+    started = Clock.monotonic()
     outcome = ScreenIo.read(max_bytes)
     now = Clock.monotonic()
     match outcome {
       :bytes(typed) => :bytes(Keyboard.receive(typed, now))
-      :timed_out | :canceled => {
+      :timed_out | :canceled if now - started >= shortest_look => {
         for_term_ui = Keyboard.receive([], now)
         if for_term_ui.is_empty() { outcome } else { :bytes(for_term_ui) }
       }
-      :closed | :malformed => outcome
+      :timed_out | :canceled | :closed | :malformed => outcome
     }
   }
 }

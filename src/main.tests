@@ -428,3 +428,13 @@ test "an arrow in three pieces counts once, even if the terminal freezes among t
     expect game.crossing.walker.pole.aim == if is_left { -1 } else { 1 }
   }
 }
+
+// The terminal thaws just before a beat, so the first read is cut off before it sees the last
+// piece.
+test "an arrow counts even if its last piece waits over half a second for a frozen terminal" {
+  run_as_written()
+  from = Clock.monotonic() + 525ms
+  with Stdout = FreezingTerminal { from, until: from + 728ms } {
+    expect after_pieces(["s", "\x1b", "[", "C"], 370ms).crossing.walker.pole.aim == 1
+  }
+}
