@@ -35,8 +35,8 @@ None.
 - A frame counts as seen once it has been written, so a frozen terminal stops the game only when the
   buffers on the way to it are full. Locally that's a frame or two with scenery, and a second or more
   with silhouettes. A network's buffers may hold a whole fall.
-- After a start from the board, or going back, the walker waits for a key. A retry or the
-  next rope starts at once, with three seconds of calm.
+- After a start from the board, or going back, the walker waits for a key. A retry or the next rope
+  starts at once, with three seconds of calm.
 - A retry starts the same rope from its beginning, at the same speed and in a new wind, and costs no
   points. A wind depends only on the sitting's seed, the rope and which try at it this is. A start
   from the board is a first try, and going back isn't a new one.
@@ -79,7 +79,7 @@ None.
   frozen screen count. Keys that arrive along with Ctrl-Z, behind it, are dropped.
 - A held key doesn't slow the game either, and costs no tap. The picture has no size limit, so a screen
   that takes over 40 ms to paint slows the game, with or without a key held.
-- Esc does nothing, and a key within 50 ms of it is Alt and that key, which does nothing either. For half
-  a second after Esc and `[` or `O`, a capital from A to D is an arrow, even if it was typed. That
-  half second ends only once the game is idle, so a busy game waits longer and never less.
+- Esc does nothing, and a key within 50 ms of it is Alt and that key, which does nothing either. For
+  half a second after Esc and `[` or `O`, a capital from A to D is an arrow, even if it was typed.
+  That half second ends only once the game is idle, so a busy game waits longer and never less.
 - Worn-out arms never cause a fall by themselves. Ten seconds of walking rests them fully.

@@ -66,9 +66,9 @@ happens in the game. Which key does what, and what ends up on the screen, are on
   its 40 ms beats (80 ms in practice). It waits while the terminal is known to be backed up, and
   while the screen is too small, nothing in the crossing changes.
 - **Fair warning.** Whenever the wind pushes you, the flags have signaled that direction, and at
-  least that strength, for the last two seconds. After you go back, you get those two
-  seconds afresh. A gust does reach the strength that was signaled, and the next gust never cuts a
-  warning, a blow or a lull short. The countdown and the flags' sag are only tested.
+  least that strength, for the last two seconds. After you go back, you get those two seconds
+  afresh. A gust does reach the strength that was signaled, and the next gust never cuts a warning,
+  a blow or a lull short. The countdown and the flags' sag are only tested.
 - **Nothing unseen.** While you stand, all that tips you is your lean, the pole and the wind. Walking
   adds a wobble, of which only the limit is proved: it tips you about as hard as 15° more lean at
   most, plus a quarter of the lean that you have. You've fallen exactly when your lean is 30° or

@@ -71,7 +71,7 @@ fn run_on_screen(edit game: Game, file: Path) -> ui.Ending {
     :ansi16 | :no_color | :plain => :silhouettes
   }
 
-  (how, received) = terminal.full_screen(time_to_stop, screen => with ScreenIo = screen.io() {
+  (ended_by, received) = terminal.full_screen(time_to_stop, screen => with ScreenIo = screen.io() {
     ending = run_view(edit game, look, file)
 
     // Once the terminal is put back, Ctrl-C or a signal would cut this short without a word.
@@ -81,7 +81,7 @@ fn run_on_screen(edit game: Game, file: Path) -> ui.Ending {
 
   // If a signal stopped the program, it exits by that signal once main has returned.
   if received is some(signal) { Signals.exit_with_signal(signal) }
-  how
+  ended_by
 }
 
 // Plays until the player quits or a signal arrives, and returns the exit code.
