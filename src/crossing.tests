@@ -1,7 +1,6 @@
 import random
 import ./gust { Gust }
-import ./players { practicing, steady_move }
-import ./steady { SteadyPlayer }
+import ./players { play_steadily, practicing }
 
 type Habit = never_stops | stops_for_gusts | stops_and_starts | dawdles
 
@@ -14,68 +13,54 @@ fn wants_to_walk(habit: Habit, crossing: Crossing) -> Bool {
   }
 }
 
-fn play_steadily(level: Level, seed: u64, habit: Habit) -> Crossing {
-  play_steadily_from(Crossing.new(level, seed), habit)
-}
-
-fn play_steadily_from(start: Crossing, habit: Habit) -> Crossing {
-  var crossing = copy start, player = SteadyPlayer.new()
-  while crossing.outcome() is none {
-    crossing.make_move(if wants_to_walk(habit, crossing) { :walk } else { :stand })
-    if steady_move(edit player, crossing) is some(move) { crossing.make_move(move) }
-    crossing.tick()
-  }
-
+fn crossed_with(habit: Habit, take crossing: Crossing) -> Crossing {
+  play_steadily(edit crossing, now => if wants_to_walk(habit, now) { :walk } else { :stand })
   crossing
 }
 
 // A rehearsal tries one gust from a few starts. This tries them one after another, as they come.
 test "a steady walker gets across at any level" (seed: u64, later: u8, habit: Habit) {
   set_time_limit(120s)
-  expect play_steadily(1 + Int(later % 12), seed, habit).outcome() == :across
+  expect crossed_with(habit, Crossing.new(1 + Int(later % 12), seed)).outcome() == :across
 }
 
 test "a steady walker gets across in winds where a firmer hand swung off the rope" {
-  expect play_steadily(6, each(761, 995), :stops_and_starts).outcome() == :across
-  expect play_steadily(8, each(327, 842), :dawdles).outcome() == :across
+  expect crossed_with(:stops_and_starts, Crossing.new(6, each(761, 995))).outcome() == :across
+  expect crossed_with(:dawdles, Crossing.new(8, each(327, 842))).outcome() == :across
 }
 
 // Stops or sets off at random moments, which are `spell` ticks apart on average.
-fn play_fitfully(level: Level, seed: u64, spell: Int) -> Crossing {
-  var crossing = Crossing.new(level, seed), player = SteadyPlayer.new()
-  var whims = random.new(seed +% 77)
-  while crossing.outcome() is none {
-    if whims.below(spell) == 0 {
-      crossing.make_move(if crossing.walker.is_walking { :stand } else { :walk })
-    }
-
-    if steady_move(edit player, crossing) is some(move) { crossing.make_move(move) }
-    crossing.tick()
-  }
+fn crossed_fitfully(level: Level, seed: u64, spell: Int) -> Crossing {
+  var crossing = Crossing.new(level, seed), whims = random.new(seed +% 77), is_walking = false
+  play_steadily(edit crossing, _ => {
+    if whims.below(spell) == 0 { is_walking = not is_walking }
+    if is_walking { :walk } else { :stand }
+  })
 
   crossing
 }
 
 test "a steady walker who stops and starts at random gets across" (seed: u64, later: u8) {
   set_time_limit(120s)
-  expect play_fitfully(1 + Int(later % 12), seed, each(15, 40, 100)).outcome() == :across
+  expect crossed_fitfully(1 + Int(later % 12), seed, each(15, 40, 100)).outcome() == :across
 }
 
 // The last of these fell in lulls of less than 40 ticks, and the rest in gusts of strength 4.
 test "a steady walker who stops and starts gets across with the seeds that once felled one" {
   (level, seed, spell) =
     each((6, 4171, 100), (7, 416, 40), (8, 834, 70), (9, 720, 40), (9, 978, 100), (9, 21577, 40))
-  expect play_fitfully(level, u64(seed), spell).outcome() == :across
+  expect crossed_fitfully(level, u64(seed), spell).outcome() == :across
 }
 
 test "a steady walker who never stops, or never starts, stays within 20 degrees" (seed: u64) {
-  var crossing = Crossing.new(12, seed), player = SteadyPlayer.new()
-  crossing.make_move(each(Move.walk, :stand))
-  for _ in 0..60 * ticks_per_second {
-    if steady_move(edit player, crossing) is some(move) { crossing.make_move(move) }
-    crossing.tick()
-    expect crossing.walker.lean.abs() <= 20 * degree
-  }
+  gait = each(Move.walk, :stand)
+  var crossing = Crossing.new(12, seed)
+  play_steadily(edit crossing, now => {
+    expect now.walker.lean.abs() <= 20 * degree
+    if now.ticks < 60 * ticks_per_second { gait } else { none }
+  })
+
+  expect crossing.ticks == 60 * ticks_per_second
 }
 
 test "a walker who never moves the pole falls" (seed: u64, move: Move) {
@@ -86,37 +71,30 @@ test "a walker who never moves the pole falls" (seed: u64, move: Move) {
 }
 
 test "the first rope is 20 m, and takes 24 seconds without a stop" {
-  crossing = play_steadily(1, 7, :never_stops)
+  crossing = crossed_with(:never_stops, Crossing.new(1, 7))
   expect crossing.meters() == 20 and crossing.ticks == 24 * ticks_per_second
   expect crossing.points() is Points { distance: 200, pace: 160, .. }
   expect 150 < crossing.points().poise <= 200
 }
 
 test "standing around earns nothing, however upright it is" {
-  points = play_steadily(1, 7, :dawdles).points()
+  points = crossed_with(:dawdles, Crossing.new(1, 7)).points()
   expect points.pace == 0 and points.poise <= 200
 }
 
 test "poise is 10 points for each meter that's walked within 5 degrees" {
-  var crossing = Crossing.new(9, 1), player = SteadyPlayer.new(), poised = 0
-  crossing.make_move(:walk)
-  while crossing.outcome() is none {
-    if steady_move(edit player, crossing) is some(move) { crossing.make_move(move) }
-    if crossing.walker.lean.abs() < 5 * degree { poised += 1 }
-    crossing.tick()
-  }
+  var crossing = Crossing.new(9, 1), poised = 0
+  play_steadily(edit crossing, now => {
+    if now.outcome() is none and now.walker.lean.abs() < 5 * degree { poised += 1 }
+    :walk
+  })
 
   expect crossing.points().poise == 10 * poised / 30 and poised < crossing.ticks - 3
 }
 
 // Plays from a centered pole without a stop, until the walker is this many ticks of walking along.
 fn Crossing.walk_steadily_to(edit self, walked: Int) {
-  var player = SteadyPlayer.new()
-  @make_move(:walk)
-  while @walker.walked < walked and @outcome() is none {
-    if steady_move(edit player, self) is some(move) { @make_move(move) }
-    @tick()
-  }
+  play_steadily(edit self, now => if now.walker.walked < walked { :walk } else { none })
 }
 
 // With this seed, the flags are up at 5 m and at 15 m, and down at 10 m.
@@ -178,15 +156,14 @@ fn Crossing.seen(self) -> Seen { Seen { walked: @walker.walked, flags: @wind.fla
 // Plays until the clock reads `until`, and stands still for one `spell` of ticks in every three.
 // Returns what was seen after each tick.
 fn Crossing.walk_in_spells(edit self, spell: Int, until: Int) -> List<Seen> {
-  var player = SteadyPlayer.new(), seen = List<Seen>()
-  while @ticks < until and @outcome() is none {
-    @make_move(if spell > 0 and @ticks / spell % 3 == 0 { :stand } else { :walk })
-    if steady_move(edit player, self) is some(move) { @make_move(move) }
-    @tick()
-    seen.push(@seen())
-  }
+  var seen = List<Seen>()
+  play_steadily(edit self, now => {
+    seen.push(now.seen())
+    if now.ticks >= until { return none }
+    if spell > 0 and now.ticks / spell % 3 == 0 { :stand } else { :walk }
+  })
 
-  seen
+  seen[1..]
 }
 
 test "the same walk after going back meets the same gusts in the same places, from calm" (
@@ -247,5 +224,5 @@ test "a steady walker gets across from any mark" (seed: u64, later: u8, mark: u8
   var crossing = Crossing.new(8 - Int(later % 8), seed)
   crossing.walk_steadily_to(150 * (1 + Int(mark) % (crossing.meters() / 5 - 1)))
   crossing.go_back()
-  expect play_steadily_from(crossing, habit).outcome() == :across
+  expect crossed_with(habit, crossing).outcome() == :across
 }

@@ -2,8 +2,7 @@ import ./figure
 import ./game { Game }
 import ./picture { Look }
 import ./pixels { black, empty_picture, picture_on_screen, pixels_in, pixels_where, white }
-import ./players { moments_of_play, steady_move, waiting_on_rope }
-import ./steady { SteadyPlayer }
+import ./players { moments_of_play, play_steadily, waiting_on_rope }
 import ./walker { Side, ticks_per_second }
 
 // Returns how many pixels a near flag reaches to the left of its staff, and to the right.
@@ -32,18 +31,16 @@ test "a flag points downwind, and is longer in a stronger gust" {
 test "in calm air a flag hangs" { expect reach_of(none) == (0, 0) }
 
 test "a flag in the gust's color is in view from one end of the rope to the other" {
-  var game = waiting_on_rope(1, seed: each(1, 2)), player = SteadyPlayer.new()
-  game.press(:move(:walk))
-  while game.is_on_rope() {
-    if game.crossing.wind.flags() is some(signal) and game.crossing.ticks % 5 == 0 {
+  var crossing = copy waiting_on_rope(1, seed: each(1, 2)).crossing
+  play_steadily(edit crossing, now => {
+    if now.wind.flags() is some(signal) and now.ticks % 5 == 0 {
       var picture = Picture.new(80, 19, :painted)
-      draw(edit picture, Camera.new(picture), game.crossing, 0.0)
+      draw(edit picture, Camera.new(picture), now, 0.0)
       expect pixels_in(picture, strength_color(signal.strength)).size > 0
     }
 
-    if steady_move(edit player, game.crossing) is some(move) { game.press(:move(move)) }
-    game.tick()
-  }
+    :walk
+  })
 }
 
 fn draw_as_of(game: Game, edit picture: Picture) {

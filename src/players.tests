@@ -26,35 +26,57 @@ pub fn practicing(rope: Rope, seed: u64 = 1) -> Game {
   game
 }
 
-// Returns what the steady player does in this tick, if anything.
-pub fn steady_move(edit player: SteadyPlayer, crossing: Crossing) -> Move? {
-  :slide(try player.watch(Sight.of(crossing.walker, crossing.wind.flags())))
+// What the steady player can be put in charge of: a crossing by itself, or a game that's on one.
+pub trait Playable {
+  crossing_now(self) -> read Crossing
+  play_tick(edit self, moves: [Move])
+}
+
+pub Crossing is Playable {
+  fn crossing_now(self) -> read Crossing { self }
+
+  fn play_tick(edit self, moves: [Move]) {
+    for move in moves { @make_move(move) }
+    @tick()
+  }
+}
+
+pub Game is Playable {
+  fn crossing_now(self) -> read Crossing { @crossing }
+
+  fn play_tick(edit self, moves: [Move]) {
+    for move in moves { @press(:move(move)) }
+    @tick()
+  }
+}
+
+// Has the steady player work the pole until the crossing ends. `gait_at` sees every moment, the
+// first and the last too, and says whether to walk or stand next. It returns none to stop there.
+pub fn play_steadily<T: Playable>(edit played: T, gait_at: fn(T) -> Move?) {
+  var player = SteadyPlayer.new()
+  while gait_at(played) is some(gait) and played.crossing_now().outcome() is none {
+    sight = Sight.of(played.crossing_now().walker, played.crossing_now().wind.flags())
+    var moves: List<Move> = [gait]
+    if player.watch(sight) is some(side) { moves.push(:slide(side)) }
+    played.play_tick(moves)
+  }
 }
 
 // Walks without a stop until the crossing ends, and moves the pole only if `is_steady`.
 pub fn walk_to_the_end(edit game: Game, is_steady: Bool) {
-  var player = SteadyPlayer.new()
-  game.press(:move(:walk))
-  while game.is_on_rope() {
-    if is_steady and steady_move(edit player, game.crossing) is some(move) {
-      game.press(:move(move))
-    }
-
-    game.tick()
-  }
+  if is_steady { return play_steadily(edit game, _ => :walk) }
+  while game.is_on_rope() { game.play_tick([:walk]) }
 }
 
 // The game at every 23rd tick of a steady walk over the first five ropes.
 pub fn moments_of_play() -> List<Game> {
   var game = waiting_on_rope(1), moments = List<Game>()
   for _ in 0..5 {
-    var player = SteadyPlayer.new()
     game.press(:move(:walk))
-    while game.is_on_rope() {
-      if game.crossing.ticks % 23 == 0 { moments.push(game) }
-      if steady_move(edit player, game.crossing) is some(move) { game.press(:move(move)) }
-      game.tick()
-    }
+    play_steadily(edit game, now => {
+      if now.is_on_rope() and now.crossing.ticks % 23 == 0 { moments.push(now) }
+      :walk
+    })
 
     game.press(:go_on)
   }

@@ -1,8 +1,7 @@
 import extra/tui { Frame }
 import ./banner
 import ./crossing { Crossing }
-import ./players { steady_move, waiting_on_rope, walk_to_the_end }
-import ./steady { SteadyPlayer }
+import ./players { play_steadily, waiting_on_rope, walk_to_the_end }
 import ./walker { notch }
 
 // The wind's average push over five minutes, in hundredths of a notch.
@@ -64,14 +63,15 @@ test "whenever the wind pushes, the flags have said so for two seconds" (seed: u
 }
 
 test "what's rehearsed is what's played, tick for tick" (seed: u64, later: u8) {
-  (move, understudy) = each((crossing.Move.walk, 0), (:stand, 1))
-  var played = Crossing.new(1 + Int(later % 12), seed), player = SteadyPlayer.new()
-  played.make_move(move)
-  for _ in 0..20 * ticks_per_second {
-    if steady_move(edit player, played) is some(tap) { played.make_move(tap) }
-    played.tick()
-    expect played.walker == played.wind.understudies[understudy].walker
-  }
+  (gait, understudy) = each((crossing.Move.walk, 0), (:stand, 1))
+  var played = Crossing.new(1 + Int(later % 12), seed)
+  played.make_move(gait)
+  play_steadily(edit played, now => {
+    expect now.walker == now.wind.understudies[understudy].walker
+    if now.ticks < 20 * ticks_per_second { gait } else { none }
+  })
+
+  expect played.ticks == 20 * ticks_per_second
 }
 
 // If an understudy got into trouble, every proposal would fail, and the wind would never blow
