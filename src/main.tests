@@ -3,9 +3,10 @@ import sockets { FakeSignals }
 import system { FakeDisk, FakeEnv, FakeLog, FakeStdin, FakeStdout }
 import tasks
 import unix { FakeTerminal, SignalKind }
-import extra/tui
+import extra/tui { Frame }
 import ./expert { walk_upright_to }
 import ./players { logbook_with, waiting_on_rope, walk_to_the_end }
+import ./replay { frames_of_rope, rows_shown }
 import ./walker { degree }
 
 fn env_with_home() -> FakeEnv {
@@ -91,22 +92,6 @@ test "the walker doesn't fall while the terminal is frozen" {
   expect Stdout.out.contains("LEAN") and not Stdout.out.contains("YOU FELL")
 }
 
-const end_of_frame = "\x1b[?2026l"
-
-// Plays the program's output on a terminal emulator, and returns each frame that shows the rope.
-fn screens_shown() -> List<Text> {
-  var pane = tui.Pane.new(80, 24, 0), screens = List<Text>()
-  for frame in Stdout.out.utf8_lossy().split_text(end_of_frame) {
-    _ = pane.push("{frame}{end_of_frame}".bytes)
-    screen = pane.frame(0).text()
-    if screen.contains("LEAN") { screens.push(screen) }
-  }
-
-  screens
-}
-
-fn rows_shown(row: Size) -> List<Text> { screens_shown().map(screen => "{screen.lines()[row]}") }
-
 // What the lean gauge should read at each tick of a walk with no taps, from the start to the fall.
 fn true_readings(seed: u64) -> List<Text> {
   var game = waiting_on_rope(1, seed: seed), readings: List<Text> = ["0.0°"]
@@ -141,7 +126,8 @@ test "however the terminal freezes, it's sent every lean on the way to a fall" (
   Stdin.after(Duration.from_ms(quit_ms), "q")
   play_through_freeze(15ms * Int(start), Duration.from_ms(frozen_ms))
 
-  var shown = rows_shown(21).map(row => "{row.words().last() else panic("the gauge is missing")}")
+  var shown =
+    rows_shown(Stdout.out, 21).map(row => "{row.words().last() else panic("the gauge is missing")}")
   shown.dedup()
   expected.dedup()
   expect shown == expected
@@ -158,20 +144,13 @@ test "--seed chooses the wind that's played" {
 
   var wind = waiting_on_rope(1, seed: u64(seed)).crossing.wind
   while wind.gust is none { wind.tick() }
-  expect rows_shown(1).last() is some(row)
+  expect rows_shown(Stdout.out, 1).last() is some(row)
     and row.contains(if wind.gust?.side == :left { "< GUST" } else { "> GUST" })
 }
 
 // The red, green and blue, from 0 to 5, of each of these rows' first cells. It's none for a gray.
-fn colors_down_left_edge(from: Size, until: Size) -> List<(Int, Int, Int)?> {
-  var pane = tui.Pane.new(80, 24, 0)
-  frames = Stdout.out.utf8_lossy()
-  for frame in frames.split_text(end_of_frame) {
-    _ = pane.push("{frame}{end_of_frame}".bytes)
-    if pane.frame(0).text().contains("LEAN") { break }
-  }
-
-  pane.frame(0).runs()[from..until].map(runs => {
+fn colors_down_left_edge(frame: Frame, from: Size, until: Size) -> List<(Int, Int, Int)?> {
+  frame.runs()[from..until].map(runs => {
     :numbered(number) = runs[0].style.background else panic("it isn't one of the 256 colors")
     cube = Int(number) - 16
     (red, green, blue) = (cube / 36, cube / 6 % 6, cube % 6)
@@ -186,7 +165,7 @@ test "with 256 colors, the gorge has no gray, and goes from a warm rim down to d
   Stdin.after(200ms, "q")
   expect main() == 0
 
-  cliff = colors_down_left_edge(7, 21)
+  cliff = colors_down_left_edge(frames_of_rope(Stdout.out)[0], 7, 21)
   expect not cliff.has(none) and Set.of(cliff).size >= 5
   expect cliff[..4].any(color => color is some((red, _, blue)) and red > blue)
   expect cliff[10..].has(some((0, 0, 1)))
@@ -303,7 +282,7 @@ test "after Ctrl-Z at a lean of about 10 degrees, the crossing is paused there u
   Stdin.after(9s + beat * 2, "q")
   expect main() == 0
 
-  screens = screens_shown()
+  screens = frames_of_rope(Stdout.out).map(frame => frame.text())
   paused = screens.find_where(screen => screen.contains("PAUSED")) else panic("it never paused")
   (before, after) = (screens[paused - 1].lines(), screens[paused].lines())
   expect before[21].contains(" 10.") and after[21] == before[21] and after[0] == before[0]

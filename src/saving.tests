@@ -1,5 +1,4 @@
 // These tests play whole games through the real main, as processes that share a simulated disk.
-import extra/tui
 import server/scenarios {
   HostProcess, read_file, run_command, set_disk_fault, start_command, wait, write_file,
 }
@@ -8,6 +7,7 @@ import ./expert { script_for }
 import ./logbook { Rope }
 import ./main as program
 import ./players { waiting_on_rope }
+import ./replay { last_frame }
 
 fn with_machine(files: [(Str, [u8])], scene: fn()) {
   scenarios.run(program.main, autostart: false, settings: ["HOME=/ann", "NO_COLOR=1"], files, scene)
@@ -29,9 +29,8 @@ fn Running.new(options: Str = "--logbook book") -> Running {
 
 // Whether the screen has these words, once its padding and the board's drawn ropes are left out.
 fn Running.shows(self, words: Str) -> Bool {
-  var pane = tui.Pane.new(80, 24, 0)
-  _ = pane.push(@process.terminal_output().bytes)
-  pane.frame(0).text().words().filter(word => not word.contains("├")).join(" ").contains(words)
+  screen = last_frame(@process.terminal_output()).text()
+  screen.words().filter(word => not word.contains("├")).join(" ").contains(words)
 }
 
 fn Running.press(self, keys: Str) {
