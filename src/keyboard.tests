@@ -1,3 +1,10 @@
+import ./game { Game }
+import ./main as program { FreezingTerminal }
+import ./output { Output }
+import ./players { waiting_on_rope }
+
+with program
+
 // Something that a player does at the keyboard.
 type Stroke = arrow(Arrow, has_o: Bool, gaps: [Gap; 2]) | letter(Letter) | escape
 type Letter = Int where 0 <= it < 52
@@ -79,4 +86,94 @@ test "Ctrl-C and Ctrl-Z go to term_ui, and the keys behind them go nowhere" {
   var queue = KeyQueue.new()
   expect queue.receive("a\x0c{control}q\x0c", Clock.monotonic()) == control.bytes
   expect queue.take_keys() == [:char('a')]
+}
+
+// Keys that leave a standing walker standing, each with the way that it slides the pole.
+const harmless_keys: List<(Text, Int)> = [
+  ("\x1b[D", -1),
+  ("\x1bOC", 1),
+  ("a", -1),
+  ("D", 1),
+  ("\x1b[B", 0),
+  ("r", 0),
+  ("x", 0),
+  ("\x0c", 0),
+]
+
+// Painting takes no simulated time, so this counts the runs of the view, any of which may paint. If
+// keys that piled up during one frame made the next one dearer, a held key could stall the game.
+test "keys that arrive together cost no more painting than one does, and each of them counts" (
+  bursts: List<List<u8>>,
+) {
+  set_time_limit(120s)
+  run_as_written()
+  Env.vars["NO_COLOR"] = "1"
+  var game = waiting_on_rope(1), aim = 0
+  Stdin.after(1ms, "s")
+  for index, burst in bursts.first_items(4) {
+    keys = burst.map(choice => harmless_keys[choice % harmless_keys.size])
+    for (_, slide) in keys { aim = (aim + slide).clamp(-7, 7) }
+    Stdin.after(30ms * index + 5ms, keys.map(((code, _)) => code).join(""))
+  }
+
+  Stdin.after(130ms, "q")
+  expect program.play(edit game, "book") == 0
+  expect game.crossing.walker.pole.aim == aim and game.crossing.ticks == 3
+
+  // The first frame and the three ticks take two runs each, and each of the six reads up to three.
+  expect 8 < Output.is_backed_up.calls.size <= 8 + 6 * 3
+}
+
+// Types the pieces with this gap between them, starting on the first rope, and returns the game.
+fn after_pieces(pieces: [Str], gap: Duration) -> Game {
+  Env.vars["NO_COLOR"] = "1"
+  var game = waiting_on_rope(1)
+  for index, piece in pieces { Stdin.after(10ms + gap * index, piece) }
+  Stdin.after(11ms + gap * (pieces.size - 1), "q")
+  expect program.play(edit game, "book") == 0
+  game
+}
+
+test "Left slides the pole one notch left, even if its code comes in two pieces" {
+  run_as_written()
+  (first, rest, gap) =
+    each(("\x1b", "[D", 60ms), ("\x1b", "[D", 100ms), ("\x1b[", "D", 300ms), ("\x1b", "OD", 100ms))
+  expect after_pieces([first, rest], gap).crossing.walker.pole.aim == -1
+}
+
+test "in a pause, a Down that comes in two pieces stands, and doesn't leave for the board" {
+  run_as_written()
+  game = after_pieces(["w", "p", "\x1b", "[B"], 100ms)
+  expect game.mode is :full_speed and not game.is_paused and not game.crossing.walker.is_walking
+}
+
+test "a typed D slides the pole right at once, even a second after the start of an arrow's code" {
+  run_as_written()
+  expect after_pieces([each("x", "\x1b", "\x1b[", "\x1bO"), "D"], 1s).crossing.walker.pole.aim == 1
+}
+
+test "an arrow in three pieces counts once, even if the terminal freezes among them" (
+  is_left: Bool,
+  gap: u8,
+  frozen_from: u8,
+  frozen_for: u8,
+) {
+  set_time_limit(120s)
+  run_as_written()
+  from = Clock.monotonic() + 5ms * Int(frozen_from)
+  with Stdout = FreezingTerminal { from, until: from + 8ms * Int(frozen_for) } {
+    game =
+      after_pieces(["s", "\x1b", "[", if is_left { "D" } else { "C" }], 2ms * min(Int(gap), 250))
+    expect game.crossing.walker.pole.aim == if is_left { -1 } else { 1 }
+  }
+}
+
+// The terminal thaws just before a beat, so the first read is cut off before it sees the last
+// piece.
+test "an arrow counts even if its last piece waits over half a second for a frozen terminal" {
+  run_as_written()
+  from = Clock.monotonic() + 525ms
+  with Stdout = FreezingTerminal { from, until: from + 728ms } {
+    expect after_pieces(["s", "\x1b", "[", "C"], 370ms).crossing.walker.pole.aim == 1
+  }
 }

@@ -85,7 +85,7 @@ fn run_on_screen(edit game: Game, file: Path) -> ui.Ending {
 }
 
 // Plays until the player quits or a signal arrives, and returns the exit code.
-fn play(edit game: Game, file: Path) -> u8 {
+pub fn play(edit game: Game, file: Path) -> u8 {
   // **Quitting never drops a best without a word.**
   claim (report_unsaved called) == game.is_unsaved
   claim if game.is_unsaved { result != 0 }
