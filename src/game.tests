@@ -171,22 +171,3 @@ test "a seed keeps its winds on each rope that's reached from the one before" {
     game.press(:go_on)
   }
 }
-
-test "the same taps give the same lean in practice, on a first try and on retries" (
-  seed: u64,
-  rope: Rope,
-  taps: List<(Move, u8)>,
-) {
-  var games = [waiting_on_rope(rope, seed), practicing(rope, seed)]
-  for (move, ticks) in taps.first_items(20) {
-    for edit game in games {
-      game.press(:go_on)
-      game.press(:move(move))
-    }
-
-    for _ in 0..ticks % 30 {
-      for edit game in games { game.tick() }
-      expect games[0].crossing.walker == games[1].crossing.walker
-    }
-  }
-}

@@ -1,11 +1,9 @@
-import extra/tui { Frame }
-import ./banner
 import ./crossing { Crossing }
-import ./players { play_steadily, waiting_on_rope, walk_to_the_end }
+import ./players { play_steadily }
 import ./walker { notch }
 
 // The wind's average push over five minutes, in hundredths of a notch.
-fn average_push(level: Level) -> Int {
+pub fn average_push(level: Level) -> Int {
   ticks = 300 * ticks_per_second
   var wind = Wind.new(level, 1), total = 0
   for _ in 0..ticks {
@@ -20,18 +18,6 @@ test "later crossings are windier" {
   pushes = [average_push(1), average_push(3), average_push(5), average_push(7), average_push(9)]
   expect pushes[0] > 0
   for i in 1..pushes.size { expect pushes[i] > pushes[i - 1] }
-}
-
-test "the player is promised a windier rope just when the next one has more wind" {
-  var game = waiting_on_rope(1)
-  for _ in 0..8 {
-    walk_to_the_end(edit game, is_steady: true)
-    var frame = Frame.new((80, 4))
-    banner.draw(edit frame, 0, game)
-    crossed = average_push(game.crossing.level)
-    game.press(:go_on)
-    expect frame.text().contains("windier") == (average_push(game.crossing.level) > crossed)
-  }
 }
 
 test "at every level, enough gusts pass their rehearsal that the wind never stalls" {

@@ -1,0 +1,53 @@
+// Plays the game by its keys and reads its screens, with no terminal.
+import extra/term_ui as ui
+import extra/tui { Frame }
+import ./game { Game }
+import ./keyboard { KeyQueue }
+import ./picture { Look }
+import ./players { waiting_on_rope }
+import ./view
+import ./walker { tick_time }
+
+pub const left = "\x1b[D"
+pub const right = "\x1b[C"
+pub const up = "\x1b[A"
+pub const down = "\x1b[B"
+
+pub type Sitting {
+  pub game: Game,
+  pub session: ui.Session,
+  queue: KeyQueue,
+  pub look: Look = :painted,
+}
+
+pub fn Sitting.new(take game: Game = waiting_on_rope(1), size: (Int, Int) = (80, 24)) -> Sitting {
+  var sitting = Sitting { game, session: ui.Session.new(size), queue: KeyQueue.new() }
+  _ = sitting.render()
+  sitting
+}
+
+pub fn Sitting.render(edit self) -> Frame {
+  @session.render((edit provider) => with ui.View = edit provider {
+    view.show(edit @game, @queue.take_keys(), @look, is_backed_up: false, save: _ => none)
+  })
+}
+
+// Types the keys, lets that much time go by, and returns the screen.
+pub fn Sitting.play(edit self, keys: Str, time: Duration = tick_time) -> Frame {
+  _ = @queue.receive(keys, Clock.monotonic())
+  _ = @render()
+  @session.advance(time)
+  @render()
+}
+
+// The board's row for each rope, without its padding or its drawing of the rope.
+pub fn ropes_on(frame: Frame) -> List<Text> {
+  screen = frame.text()
+  rows = screen.lines().filter(row => row.contains("├"))
+  rows.map(row => row.words().filter(word => not word.contains("├")).join(" "))
+}
+
+// The first line of the banner, which has to be drawn over scenery.
+pub fn heading_of(frame: Frame) -> Text {
+  frame.text().lines()[2].replace("▀", "").words().list().join(" ")
+}

@@ -1,0 +1,26 @@
+// When time moves, and when it doesn't.
+import ./sitting { Sitting, left, up }
+
+test "holding a key down doesn't speed up the game or the walk" {
+  held = each(up, left, "r")
+  var sitting = Sitting.new()
+  _ = sitting.play(up)
+  for _ in 1..100 { _ = sitting.play(held.repeat(3), 10ms) }
+  expect sitting.game.crossing.ticks == 25 and sitting.game.crossing.walker.walked == 25
+}
+
+test "time that the player didn't see, as after Ctrl-Z, isn't made up" {
+  var sitting = Sitting.new()
+  _ = sitting.play(up, 1m)
+  expect sitting.game.crossing.ticks == 1
+}
+
+test "the game doesn't run while the screen is too small to show it" {
+  var sitting = Sitting.new()
+  _ = sitting.play(up)
+  sitting.session.resize(each((59, 24), (80, 17)))
+  for _ in 0..5 { expect sitting.play(up).text().contains("at least 60 by 18") }
+
+  sitting.session.resize((60, 18))
+  expect sitting.play("").text().contains("PAUSED") and sitting.game.crossing.ticks == 1
+}
