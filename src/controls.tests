@@ -44,9 +44,8 @@ const all_keys: List<Text> = [left, right, up, down, "\r", "\t"]
   + "adwsprgbtq ADWSPRGBTQ".char_list().map(letter => "{letter}")
 
 test "any keys can be played on a screen of any size" (columns: u8, rows: u8, choices: List<u8>) {
-  var sitting =
-    Sitting.new(each(Game.new(1), waiting_on_rope(1)), (Int(columns % 100), Int(rows % 40)))
-  sitting.look = each(Look.all)
+  size = (Int(columns % 100), Int(rows % 40))
+  var sitting = Sitting.new(each(Game.new(1), waiting_on_rope(1)), size, each(Look.all))
   for choice in choices.first_items(8) {
     expect sitting.play(all_keys[choice % all_keys.size]).columns == columns % 100
   }

@@ -98,7 +98,7 @@ fn Crossing.walk_steadily_to(edit self, walked: Int) {
 }
 
 // With this seed, the flags are up at 5 m and at 15 m, and down at 10 m.
-test "the mark is the last multiple of 5 m that was reached, and the platform is none" {
+test "going back is to the last mark or the calm before it, and the platform is no mark" {
   (walked, back) =
     each((0, 0), (149, 0), (150, 60), (299, 60), (300, 300), (449, 300), (450, 405), (600, 405))
   var crossing = Crossing.new(1, 7)

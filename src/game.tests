@@ -30,7 +30,7 @@ test "a crossing is scored once, and the next is longer" {
     and game.logbook.score() == earned
 }
 
-test "after a fall, only the retry key starts again" {
+test "after a fall, moves and pauses do nothing, and the retry key starts again" {
   var game = waiting_on_rope(1)
   walk_to_the_end(edit game, is_steady: false)
   for command in [Command.move(:slide(:left)), :move(:walk), :pause] {

@@ -7,8 +7,7 @@ import ./sitting { Sitting, ropes_on, up }
 
 // The game on the smallest screen, just after a fall at this meter.
 fn fallen_at(meters: Int, take game: Game) -> Sitting {
-  var sitting = Sitting.new(game, (60, 18))
-  sitting.look = :silhouettes
+  var sitting = Sitting.new(game, (60, 18), :silhouettes)
   fall_at(meters, edit sitting.game)
   sitting
 }
@@ -139,16 +138,9 @@ test "going back from full speed is practice, which keeps the fall and records n
 }
 
 test "two meters take 4.8 s after going back from full speed" {
-  var sitting = fallen_at(13, waiting_on_rope(1, seed: 7)), took = 0ms
-  _ = sitting.play("g")
-  _ = sitting.play(up, 0ms)
-  while sitting.game.crossing.walker.walked < 360 {
-    _ = sitting.play("", 20ms)
-    took += 20ms
-    expect sitting.game.is_on_rope()
-  }
-
-  expect took == 4800ms
+  var sitting = fallen_at(13, waiting_on_rope(1, seed: 7))
+  expect sitting.play("g").text().contains("BACK AT 10 m")
+  expect sitting.time_two_meters() == 4800ms
 }
 
 test "G from before 5 m goes back to the start, and R then has the second try's wind" {

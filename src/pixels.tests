@@ -1,10 +1,9 @@
 // Ways for the tests of several modules to look at a picture.
-import extra/term_ui as ui
 import extra/tui { Color }
 import ./game { Game }
 import ./gauges { rows_above, rows_below }
 import ./picture { Look, Picture, Rgb, rgb }
-import ./view
+import ./sitting { Sitting }
 
 pub const black = rgb(0x000000)
 pub const white = rgb(0xffffff)
@@ -36,12 +35,8 @@ fn rgb_of(color: Color) -> Rgb {
 
 // Renders a whole frame as the program does, and reads the picture back out of its cells.
 pub fn picture_on_screen(game: Game, size: (Int, Int), look: Look) -> Picture {
-  var session = ui.Session.new(size), shown = copy game, picture = empty_picture(size, look)
-  frame = session.render((edit provider) => with ui.View = edit provider {
-    view.show(edit shown, [], look, is_backed_up: false, save: _ => none)
-  })
-
-  for row, runs in frame.runs()[rows_above..size.1 - rows_below] {
+  var sitting = Sitting.new(game, size, look), picture = empty_picture(size, look)
+  for row, runs in sitting.render().runs()[rows_above..size.1 - rows_below] {
     var column = 0
     for run in runs {
       for glyph in run.text.chars {

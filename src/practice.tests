@@ -14,18 +14,9 @@ test "T practices a locked rope, and the walker waits to step out" {
 
 test "two meters take 4.8 s in practice and 2.4 s otherwise, with or without a key held" {
   (start, expected) = each(("t", 4800ms), (" ", 2400ms), ("tb ", 2400ms))
-  held = each("", up, "t")
-  var sitting = Sitting.new(Game.new(1), (60, 18)), took = 0ms
-  sitting.look = :silhouettes
+  var sitting = Sitting.new(Game.new(1), (60, 18), :silhouettes)
   _ = sitting.play(start)
-  _ = sitting.play(up, 0ms)
-  while sitting.game.crossing.walker.walked < 60 {
-    _ = sitting.play(held, 20ms)
-    took += 20ms
-    expect sitting.game.is_on_rope()
-  }
-
-  expect took == expected
+  expect sitting.time_two_meters(held: each("", up, "t")) == expected
 }
 
 test "practice is marked throughout, stays on for a retry, and records nothing" {

@@ -13,15 +13,14 @@ pub const right = "\x1b[C"
 pub const up = "\x1b[A"
 pub const down = "\x1b[B"
 
-pub type Sitting {
-  pub game: Game,
-  pub session: ui.Session,
-  queue: KeyQueue,
-  pub look: Look = :painted,
-}
+pub type Sitting { pub game: Game, pub session: ui.Session, queue: KeyQueue, look: Look }
 
-pub fn Sitting.new(take game: Game = waiting_on_rope(1), size: (Int, Int) = (80, 24)) -> Sitting {
-  var sitting = Sitting { game, session: ui.Session.new(size), queue: KeyQueue.new() }
+pub fn Sitting.new(
+  take game: Game = waiting_on_rope(1),
+  size: (Int, Int) = (80, 24),
+  look: Look = :painted,
+) -> Sitting {
+  var sitting = Sitting { game, session: ui.Session.new(size), queue: KeyQueue.new(), look }
   _ = sitting.render()
   sitting
 }
@@ -38,6 +37,20 @@ pub fn Sitting.play(edit self, keys: Str, time: Duration = tick_time) -> Frame {
   _ = @render()
   @session.advance(time)
   @render()
+}
+
+// Steps out, and returns how long the next two meters take, with these keys typed every 20 ms.
+pub fn Sitting.time_two_meters(edit self, held: Str = "") -> Duration {
+  end = @game.crossing.walker.walked + 60
+  var took = 0ms
+  _ = @play(up, 0ms)
+  while @game.crossing.walker.walked < end {
+    _ = @play(held, 20ms)
+    took += 20ms
+    expect @game.is_on_rope()
+  }
+
+  took
 }
 
 // The board's row for each rope, without its padding or its drawing of the rope.

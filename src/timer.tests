@@ -9,7 +9,7 @@ test "holding a key down doesn't speed up the game or the walk" {
   expect sitting.game.crossing.ticks == 25 and sitting.game.crossing.walker.walked == 25
 }
 
-test "time that the player didn't see, as after Ctrl-Z, isn't made up" {
+test "beats that the timer missed aren't made up" {
   var sitting = Sitting.new()
   _ = sitting.play(up, 1m)
   expect sitting.game.crossing.ticks == 1

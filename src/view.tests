@@ -27,8 +27,7 @@ fn read_flags(row: Str) -> Signal? {
 }
 
 test "in a whole frame, the wind row has the gust's direction and strength" {
-  var sitting = Sitting.new(size: each((60, 18), (80, 24)))
-  sitting.look = :silhouettes
+  var sitting = Sitting.new(size: each((60, 18), (80, 24)), look: :silhouettes)
   for moment in moments_of_play() {
     sitting.game = moment
     screen = sitting.render().text()
@@ -39,8 +38,7 @@ test "in a whole frame, the wind row has the gust's direction and strength" {
 
 test "a steady player gets across on what the screen shows, and every frame has the true lean" {
   set_time_limit(120s)
-  var sitting = Sitting.new(size: (80, 18)), player = SteadyPlayer.new()
-  sitting.look = :silhouettes
+  var sitting = Sitting.new(size: (80, 18), look: :silhouettes), player = SteadyPlayer.new()
   for _ in 0..3 {
     walk_to_the_end(edit sitting.game, is_steady: true)
     sitting.game.press(:go_on)
@@ -66,9 +64,8 @@ test "a steady player gets across on what the screen shows, and every frame has 
 }
 
 test "with seed 7, the third rope's first gust says BRACE at 0.8 s and not at 0.9 s" {
-  var sitting = Sitting.new(each(waiting_on_rope(3, seed: 7), practicing(3, seed: 7)), (60, 18))
-  var rows = List<Text>()
-  sitting.look = :silhouettes
+  game = each(waiting_on_rope(3, seed: 7), practicing(3, seed: 7))
+  var sitting = Sitting.new(game, (60, 18), :silhouettes), rows = List<Text>()
   for _ in 0..110 {
     rows.push(sitting.play(down, sitting.game.mode.tick_time).text().lines()[1].trim())
   }
