@@ -1,4 +1,4 @@
-import ./expert { cross_for }
+import ./expert { cross_for, fall_at }
 import ./players { waiting_on_rope, walk_to_the_end }
 import ./sitting { Sitting, heading_of, ropes_on, up }
 import ./wind { average_push }
@@ -68,4 +68,15 @@ test "gold on the eighth rope takes 1485" {
   cross_for(points, edit sitting.game)
   expect heading_of(sitting.play("")) == "ACROSS! {points} points {medal} NEW BEST"
   expect ropes_on(sitting.play(" "))[7] == "> 8 55 m {points} {medal}"
+}
+
+test "a pause that comes before the walker's first tick is still the wait to step out" {
+  (keys, heading) =
+    each(("b ", "TIGHTROPE IN THE WIND"), ("r", "TIGHTROPE IN THE WIND"), ("g", "BACK AT 10 m"))
+  var sitting = Sitting.new(waiting_on_rope(1, seed: 7))
+  fall_at(13, edit sitting.game)
+  expect heading_of(sitting.play("{keys}sp")) == heading
+  expect heading_of(sitting.play("pp")) == heading
+  expect heading_of(sitting.play("p", 80ms)) == ""
+  expect heading_of(sitting.play("p")) == "PAUSED"
 }

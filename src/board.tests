@@ -64,3 +64,11 @@ test "B from full speed selects the highest open rope" {
   var sitting = Sitting.new(Game.new(1, logbook_with([550, 650])))
   expect ropes_on(sitting.play("{up}{up} b"))[2] == "> 3 30 m open"
 }
+
+test "the board says how to open a locked rope, while that one is selected" {
+  var sitting = Sitting.new(Game.new(7), (60, 18))
+  expect sitting.play(down.repeat(2))
+    .text()
+    .contains("Cross rope 2 to open it, or press T to practice")
+  expect not sitting.play(up.repeat(2)).text().contains("to open it")
+}

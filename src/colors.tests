@@ -37,3 +37,18 @@ test "with 256 colors, the gorge has no gray, and goes from a warm rim down to d
   expect cliff[..4].any(color => color is some((red, _, blue)) and red > blue)
   expect cliff[10..].has(some((0, 0, 1)))
 }
+
+test "with 16 colors the picture is in silhouettes, with no background, and with 256 it has scenery" {
+  run_as_written()
+  (name, has_scenery) = each(("xterm", false), ("xterm-256color", true))
+  Env.arguments = ["--seed", "7"]
+  Env.vars["TERM"] = name
+  Stdin.after(50ms, " s")
+  Stdin.after(200ms, "q")
+  expect program.main() == 0
+
+  frame = frames_of_rope(Stdout.out).last() else panic("the rope wasn't drawn")
+  runs = frame.runs()[2..21].flat_map(row => row)
+  expect runs.all(run => (run.style.background is not :usual) == has_scenery)
+  expect runs.any(run => run.text.contains("█")) == not has_scenery
+}

@@ -1,4 +1,4 @@
-import ./players { waiting_on_rope }
+import ./players { play_steadily, waiting_on_rope }
 import ./walker { Walker }
 
 fn row_drawn_by(draw_row: fn(edit Frame)) -> Text {
@@ -74,4 +74,16 @@ test "after a fall, the needle is on its cross, and the number is still the true
   between = "─".repeat(columns / 2 - 11)
   (left, right) = if sign < 0 { ("█", "╳") } else { ("╳", "█") }
   expect frame.text().trim() == "LEAN  {left}{between}┼{between}{right}  {degrees}.0°"
+}
+
+test "standing takes a bar from ARMS every two seconds, and worn-out arms fell nobody" {
+  var game = waiting_on_rope(1, seed: 7)
+  play_steadily(edit game, now => {
+    lost = now.crossing.ticks / 50
+    row = row_drawn_by((edit frame) => draw_arms(edit frame, 0, now.crossing))
+    expect row == "ARMS {"■".repeat(5 - lost)}{"□".repeat(lost)}"
+    if lost < 5 { :stand } else { none }
+  })
+
+  expect game.is_on_rope() and game.crossing.walker.walked == 0
 }

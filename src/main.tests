@@ -28,3 +28,9 @@ test "--seed chooses the wind that's played" {
   expect rows_shown(Stdout.out, 1).last() is some(row)
     and row.contains(if wind.gust?.side == :left { "< GUST" } else { "> GUST" })
 }
+
+test "with no HOME and no --logbook, it says so and exits with 1" {
+  _ = Env.vars.swap_remove("HOME")
+  expect main() == 1
+  expect Log.lines == ["tightrope: HOME isn't set, so name a logbook with --logbook FILE"]
+}

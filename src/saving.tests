@@ -1,60 +1,9 @@
-// These tests play whole games through the real main, as processes that share a simulated disk.
-import server/scenarios {
-  HostProcess, read_file, run_command, set_disk_fault, start_command, wait, write_file,
-}
-import ./crossing { Move }
-import ./expert { script_for }
-import ./logbook { Rope }
-import ./main as program
-import ./players { waiting_on_rope }
-import ./replay { last_frame }
-
-fn with_machine(files: [(Str, [u8])], scene: fn()) {
-  scenarios.run(program.main, autostart: false, settings: ["HOME=/ann", "NO_COLOR=1"], files, scene)
-}
+// When the bests are saved, by whole games that share a simulated disk.
+import server/scenarios { read_file, remove_file, run_command, set_disk_fault, wait, write_file }
+import ./machine { Running, with_machine }
 
 fn logbook_text(first: Str, second: Str = "null") -> Text {
   "\{\"bests\":[{first},{second},null,null,null,null,null,null]}"
-}
-
-// `started` is when its timer began, so that keys can be typed between the beats.
-type Running { process: HostProcess, started: MonotonicTime }
-
-fn Running.new(options: Str = "--logbook book") -> Running {
-  started = Clock.monotonic()
-  process = start_command("--seed 7 {options}", has_terminal: true)
-  wait(100ms)
-  Running { process, started }
-}
-
-// Whether the screen has these words, once its padding and the board's drawn ropes are left out.
-fn Running.shows(self, words: Str) -> Bool {
-  screen = last_frame(@process.terminal_output()).text()
-  screen.words().filter(word => not word.contains("├")).join(" ").contains(words)
-}
-
-fn Running.press(self, keys: Str) {
-  @process.type_text(keys)
-  wait(100ms)
-}
-
-table key_for(move: Move) -> Str {
-  :slide(:left)  => "a"
-  :slide(:right) => "d"
-  :walk          => "w"
-  :stand         => "s"
-}
-
-// Takes the rope with Space, and plays it to the far platform.
-fn Running.cross(self, rope: Rope, points: Int, start: Str = " ", beat: Duration = 40ms) {
-  wait(Duration.from_ms(60 - (Clock.monotonic() - @started).ms() % 40))
-  @process.type_text("{start}s")
-  for moves in script_for(points, waiting_on_rope(rope, seed: 7).crossing) {
-    @process.type_text(moves.map(move => key_for(move)).join(""))
-    wait(beat)
-  }
-
-  wait(200ms)  // The simulated disk takes 2 ms for each step of a save.
 }
 
 test "a best outlives a game that's killed as its banner shows" with scenarios {
@@ -170,14 +119,6 @@ test "a slow save holds back the banner, and finishes even if the terminal is cl
   })
 }
 
-// What the game has written since it put the screen back.
-fn Running.last_words(self) -> Text {
-  output = @process.terminal_output()
-  pieces = output.split_text("\x1b[?1049l").list()
-  expect pieces.size == 2
-  pieces[1].trim()
-}
-
 test "Q saves a best that couldn't be saved at the finish" with scenarios {
   set_time_limit(120s)
   with_machine([], () => {
@@ -218,5 +159,21 @@ test "a signal during a very slow save leaves the best in the logbook, or says t
     } else {
       expect game.last_words().contains("bests weren't saved in the logbook book")
     }
+  })
+}
+
+test "a logbook that turns up damaged is left alone, and SIGQUIT saves once it's gone"
+    with scenarios {
+  set_time_limit(120s)
+  with_machine([], () => {
+    game = Running.new()
+    write_file("book", "oops")
+    game.cross(1, 560)
+    expect game.shows("distance 200 poise 200 pace 160") and game.shows("NOT SAVED")
+    expect read_file("book") == "oops"
+
+    remove_file("book")
+    game.process.signal(:quit)
+    expect game.process.wait_for_exit(1s) == 128 + 3 and read_file("book") == logbook_text("560")
   })
 }
