@@ -1,9 +1,8 @@
 // The message across the sky, when the game is waiting for the player.
 import extra/tui { Frame, Style, display_width }
 import ./game { Game }
-import ./gauges { not_saved, put_centered }
+import ./lettering { not_saved, put_centered }
 import ./logbook { last_rope, medal_for }
-import ./walker { ticks_per_meter }
 
 const step_out = "Press ↑ to step out, or B for the board"
 
@@ -12,7 +11,7 @@ fn lines_for(game: Game) -> List<Text> {
   crossing = game.crossing
   match crossing.outcome() {
     some(:fell) => [
-      "YOU FELL at {crossing.walker.walked / ticks_per_meter} of {crossing.meters()} m",
+      "YOU FELL at {crossing.whole_meters_behind()} of {crossing.meters()} m",
       "Press G to go back to {crossing.checkpoint_meters()} m and practice",
       "Press R to try again, or B for the board",
     ]

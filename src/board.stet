@@ -2,7 +2,7 @@
 import extra/tui { Color, Frame, Style }
 import ./crossing { meters_of }
 import ./game { Game }
-import ./gauges { draw_totals, faint, not_saved, put_centered, strong }
+import ./lettering { draw_totals, faint, not_saved, put_centered, strong }
 import ./logbook { Logbook, Medal, Rope, last_rope, medal_for }
 
 const heading = "  ROPE  LENGTH                        BEST  MEDAL "

@@ -88,6 +88,13 @@ pub fn meters_of(level: Level) -> Int { 15 + 5 * level }
 
 pub fn Crossing.meters(self) -> Int { meters_of(@level) }
 
+pub fn Crossing.meters_behind(self) -> F64 { F64(@walker.walked) / F64(ticks_per_meter) }
+
+pub fn Crossing.meters_ahead(self) -> F64 { F64(@meters()) - @meters_behind() }
+
+// How far along the player is told that the walker is.
+pub fn Crossing.whole_meters_behind(self) -> Int { @walker.walked / ticks_per_meter }
+
 // This is none while the walker is still on the rope.
 pub fn Crossing.outcome(self) -> Outcome? {
   // **Only a lean can fell you.**

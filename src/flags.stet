@@ -1,7 +1,6 @@
 // Draws the wind: the flags on either side of the rope, and the streaks that sweep in with a gust.
 import ./camera { Camera }
 import ./crossing { Crossing }
-import ./gorge { meters_ahead }
 import ./gust { Signal, Strength, warning_ticks }
 import ./picture { Picture, Point, Rgb, rgb }
 
@@ -37,7 +36,7 @@ pub fn draw(edit picture: Picture, camera: Camera, crossing: Crossing, seconds: 
   signal = crossing.wind.flags()
 
   // The last pair stands behind the far platform, so some are in view right to the end.
-  last = meters_ahead(crossing) + 2.5
+  last = crossing.meters_ahead() + 2.5
   for right in [-line_offset, line_offset] {
     if picture.look is not :silhouettes {
       picture.stroke(camera.project(right, 0.0, -2.0), camera.project(right, 0.0, last), 0.0, line)

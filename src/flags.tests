@@ -1,5 +1,6 @@
 import ./figure
 import ./game { Game }
+import ./gorge
 import ./picture { Look }
 import ./pixels { black, empty_picture, picture_on_screen, pixels_in, pixels_where, white }
 import ./players { moments_of_play, play_steadily, waiting_on_rope }

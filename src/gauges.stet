@@ -1,12 +1,11 @@
 // The rows of text above and below the picture.
-import extra/tui { Color, Frame, Style, display_width }
+import extra/tui { Color, Frame, Style }
 import ./crossing { Crossing, poised_lean }
 import ./flags { strength_color }
 import ./game { Game }
 import ./gust { Signal }
-import ./walker {
-  Lean, Pole, degree, fall_lean, max_fatigue, max_notches, notch, ticks_per_meter, ticks_per_second,
-}
+import ./lettering { draw_totals, faint, put_centered, strong }
+import ./walker { Lean, Pole, degree, fall_lean, max_fatigue, max_notches, notch, ticks_per_second }
 
 pub const rows_above = 2
 pub const rows_below = 3
@@ -16,11 +15,6 @@ const dire_lean = 20 * degree
 
 // Taps that start 0.8 s before a gust bring the pole there along with it.
 const brace_ticks = 20
-
-pub const not_saved = "NOT SAVED: will try again at the next finish"
-
-pub const faint = Style { dim: true }
-pub const strong = Style { bold: true }
 
 pub fn draw(edit frame: Frame, game: Game) {
   claim before draw_lean(_, _, lean) { lean == game.crossing.walker.lean }
@@ -42,29 +36,17 @@ pub fn draw(edit frame: Frame, game: Game) {
   )
 }
 
-pub fn put_centered(edit frame: Frame, row: Int, text: Str, style: Style) {
-  frame.put(frame.columns / 2 - display_width(text) / 2, row, text, style)
-}
-
-fn put_at_right(edit frame: Frame, row: Int, text: Str, style: Style) {
-  frame.put(frame.columns - 1 - display_width(text), row, text, style)
-}
-
 fn tenths_text(tenths: Int) -> Text { "{tenths / 10}.{tenths % 10}" }
 
 fn draw_progress(edit frame: Frame, row: Int, game: Game) {
   crossing = game.crossing
   frame.put(1, row, "CROSSING {crossing.level}", strong)
-  frame.append("  {crossing.walker.walked / ticks_per_meter}/{crossing.meters()} m", Style {})
+  frame.append("  {crossing.whole_meters_behind()}/{crossing.meters()} m", Style {})
   if game.mode is :practice {
     put_centered(edit frame, row, " PRACTICE ", Style { color: :cyan, bold: true, reverse: true })
   }
 
   draw_totals(edit frame, row, game)
-}
-
-pub fn draw_totals(edit frame: Frame, row: Int, game: Game) {
-  put_at_right(edit frame, row, "FALLS {game.falls}  SCORE {game.logbook.score()}", strong)
 }
 
 // Says in words what the flags show, and what to do about it.

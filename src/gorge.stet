@@ -3,7 +3,6 @@
 import ./camera { Camera, setback }
 import ./crossing { Crossing }
 import ./picture { Look, Picture, Point, Rgb, rgb }
-import ./walker { ticks_per_meter }
 
 const high_sky = rgb(0x4a4a94)
 const low_sky = rgb(0xffab70)
@@ -37,14 +36,8 @@ const poster_rocks = [
   rgb(0x00005f),
 ]
 
-pub fn meters_behind(crossing: Crossing) -> F64 {
-  F64(crossing.walker.walked) / F64(ticks_per_meter)
-}
-
-pub fn meters_ahead(crossing: Crossing) -> F64 { F64(crossing.meters()) - meters_behind(crossing) }
-
 pub fn draw(edit picture: Picture, camera: Camera, crossing: Crossing) {
-  ahead = meters_ahead(crossing)
+  ahead = crossing.meters_ahead()
 
   // As silhouettes, the land would swallow the walker.
   if picture.look is not :silhouettes {
@@ -52,7 +45,7 @@ pub fn draw(edit picture: Picture, camera: Camera, crossing: Crossing) {
     draw_cliff(edit picture, camera, ahead + 2.5)
     draw_pines(edit picture, camera, ahead + 5.0)
     draw_deck(edit picture, camera, ahead - 0.3, ahead + 3.0)
-    draw_deck(edit picture, camera, -3.0, 0.3 - meters_behind(crossing))
+    draw_deck(edit picture, camera, -3.0, 0.3 - crossing.meters_behind())
   }
 
   draw_arch(edit picture, camera, ahead + 1.0)
@@ -167,7 +160,7 @@ fn draw_arch(edit picture: Picture, camera: Camera, ahead: F64) {
 // The rope has a dark band every half meter, which slides by as the walker goes.
 fn draw_rope(edit picture: Picture, camera: Camera, crossing: Crossing) {
   for band in reverse 0..4 * crossing.meters() {
-    near = F64(band) / 4.0 - meters_behind(crossing)
+    near = F64(band) / 4.0 - crossing.meters_behind()
     if near < -setback / 2.0 { break }
     picture.stroke(
       camera.project(0.0, 0.0, near),

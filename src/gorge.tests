@@ -12,7 +12,7 @@ test "the walker starts high over the river, and ends on the far platform" {
   var game = waiting_on_rope(1)
   start = game.crossing
   walk_to_the_end(edit game, is_steady: true)
-  expect meters_ahead(start) == 20.0 and meters_ahead(game.crossing) == 0.0
+  expect start.meters_ahead() == 20.0 and game.crossing.meters_ahead() == 0.0
   expect pixels_of(river, start) > 0 and pixels_of(river, game.crossing) == 0
   expect pixels_of(planks, game.crossing) > pixels_of(planks, start)
 }
