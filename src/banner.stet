@@ -2,7 +2,8 @@
 import extra/tui { Frame, Style, display_width }
 import ./game { Game }
 import ./lettering { not_saved, put_centered }
-import ./logbook { last_rope, medal_for }
+import ./logbook { medal_for }
+import ./rope { last_rope }
 
 const step_out = "Press ↑ to step out, or B for the board"
 

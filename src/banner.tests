@@ -37,9 +37,9 @@ test "the player is promised a windier rope just when the next one has more wind
     walk_to_the_end(edit game, is_steady: true)
     var frame = Frame.new((80, 4))
     draw(edit frame, 0, game)
-    crossed = average_push(game.crossing.level)
+    crossed = average_push(game.crossing.rope)
     game.press(:go_on)
-    expect frame.text().contains("windier") == (average_push(game.crossing.level) > crossed)
+    expect frame.text().contains("windier") == (average_push(game.crossing.rope) > crossed)
   }
 }
 

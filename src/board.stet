@@ -1,9 +1,9 @@
 // Draws the board, on which the player chooses a rope.
 import extra/tui { Color, Frame, Style }
-import ./crossing { meters_of }
 import ./game { Game }
 import ./lettering { draw_totals, faint, not_saved, put_centered, strong }
-import ./logbook { Logbook, Medal, Rope, last_rope, medal_for }
+import ./logbook { Logbook, Medal, medal_for }
+import ./rope { Rope, last_rope, meters_of }
 
 const heading = "  ROPE  LENGTH                        BEST  MEDAL "
 

@@ -1,7 +1,8 @@
 // One try at one rope: the walker, the wind, and how it's going.
 import ./gust { Signal }
+import ./rope { Rope, meters_of }
 import ./walker { Side, Walker, degree, step_ticks, ticks_per_meter, ticks_per_second }
-import ./wind { Level, Wind }
+import ./wind { Wind }
 
 // Walking with less lean than this earns points for poise.
 pub const poised_lean = 5 * degree
@@ -23,7 +24,7 @@ type Spot { walked: Size = 0, ticks: Size = 0, poised_ticks: Size = 0, wind: Win
 spec fn Spot.is_calm(self) -> Bool { @wind.flags() is none and @walked % 15 == 0 }
 
 pub type Crossing {
-  pub readonly level: Level,
+  pub readonly rope: Rope,
   pub readonly walker: Walker = Walker.new(),
   pub readonly wind: Wind,
   pub readonly ticks: Size = 0,
@@ -43,17 +44,17 @@ pub type Crossing {
   claim @checkpoint.ticks <= @last_calm.ticks <= @ticks
   claim identical(@trail[@last_calm.ticks], @last_calm)
   claim identical(@trail[@checkpoint.ticks], @checkpoint)
-  claim @wind.level == @level
+  claim @wind.rope == @rope
   claim @flown.size == @ticks - (@went_back_to else 0)
   claim if @wind.gust is some(latest) and @wind.flags() is not none {
     @wind.age <= @flown.size
       and every age in 0..@wind.age { @flown[@flown.size - @wind.age + age] == latest.signal(age) }
   }
-  claim @last_calm.wind.level == @level and @last_calm.is_calm()
-  claim @checkpoint.wind.level == @level and @checkpoint.is_calm()
+  claim @last_calm.wind.rope == @rope and @last_calm.is_calm()
+  claim @checkpoint.wind.rope == @rope and @checkpoint.is_calm()
   claim if @here().is_calm() { @last_calm.ticks == @ticks }
   claim @checkpoint.walked <= @last_calm.walked <= @walker.walked
-  claim @checkpoint.walked < 30 * meters_of(@level)
+  claim @checkpoint.walked < 30 * meters_of(@rope)
   claim every method { old @went_back_to is none or @went_back_to is not none }
 
 // Whether the flags give this push's direction, and at least its strength.
@@ -63,13 +64,13 @@ spec fn warns_of(flags: Signal?, push: Int) -> Bool {
     and push.abs() <= shown.strength * 4 * degree
 }
 
-pub fn Crossing.new(level: Level, seed: u64) -> Crossing {
-  claim result.level == level and result.is_at_start()
+pub fn Crossing.new(rope: Rope, seed: u64) -> Crossing {
+  claim result.rope == rope and result.is_at_start()
   claim identical(result.checkpoint, Spot { wind: result.wind }) and result.poised_ticks == 0
 
-  wind = Wind.new(level, seed)
+  wind = Wind.new(rope, seed)
   start = Spot { wind }
-  Crossing { level, wind, last_calm: start, checkpoint: start, trail: proof_only([start]) }
+  Crossing { rope, wind, last_calm: start, checkpoint: start, trail: proof_only([start]) }
 }
 
 spec fn Crossing.here(self) -> Spot {
@@ -84,9 +85,7 @@ pub spec fn Crossing.is_at_start(self) -> Bool {
     and @walker.pole.is_at_rest()
 }
 
-pub fn meters_of(level: Level) -> Int { 15 + 5 * level }
-
-pub fn Crossing.meters(self) -> Int { meters_of(@level) }
+pub fn Crossing.meters(self) -> Int { meters_of(@rope) }
 
 pub fn Crossing.meters_behind(self) -> F64 { F64(@walker.walked) / F64(ticks_per_meter) }
 
@@ -125,7 +124,7 @@ pub fn Crossing.tick(edit self) {
   spec push = (old @wind).push()
   claim @walker == (old @walker).after_tick(push)
   claim Wind.tick.calls.size == 1
-  claim @level == old @level
+  claim @rope == old @rope
 
   // **Fair warning, as it's felt.** The flags show that push now, and have at every tick of the
   // last two seconds. What they showed before going back doesn't count.
@@ -160,7 +159,7 @@ pub fn Crossing.tick(edit self) {
   here = Spot { walked, ticks: @ticks, poised_ticks: @poised_ticks, wind: @wind }
   @trail = proof_only(@trail + [here])
   if @wind.flags() is none and walked % step_ticks == 0 { @last_calm = here }
-  if is_stepping and walked % mark_spacing == 0 and walked < meters_of(@level) * ticks_per_meter {
+  if is_stepping and walked % mark_spacing == 0 and walked < meters_of(@rope) * ticks_per_meter {
     @checkpoint = @last_calm
   }
 }
@@ -170,7 +169,7 @@ pub fn Crossing.checkpoint_meters(self) -> Int { @checkpoint.walked / ticks_per_
 
 // Upright, still and rested at the other's checkpoint, with that moment's wind, time and poise.
 pub spec fn Crossing.is_back_at_checkpoint_of(self, other: Crossing) -> Bool {
-  @level == other.level
+  @rope == other.rope
     and @went_back_to == other.checkpoint.ticks
     and @walker is Walker { lean: 0, spin: 0, fatigue: 0, is_walking: false, .. }
     and @walker.pole.is_at_rest()
@@ -208,6 +207,6 @@ pub fn Crossing.points(self) -> Points {
 }
 
 pub proof fn later_crossings_are_longer(earlier: Crossing, later: Crossing) {
-  require earlier.level < later.level
+  require earlier.rope < later.rope
   claim earlier.meters() < later.meters()
 }

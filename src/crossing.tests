@@ -1,6 +1,6 @@
 import random
 import ./gust { Gust }
-import ./players { play_steadily, practicing }
+import ./players { play_steadily, practicing, windy_rope }
 
 type Habit = never_stops | stops_for_gusts | stops_and_starts | dawdles
 
@@ -19,9 +19,9 @@ fn crossed_with(habit: Habit, take crossing: Crossing) -> Crossing {
 }
 
 // A rehearsal tries one gust from a few starts. This tries them one after another, as they come.
-test "a steady walker gets across at any level" (seed: u64, later: u8, habit: Habit) {
+test "a steady walker gets across on any rope" (seed: u64, later: u8, habit: Habit) {
   set_time_limit(120s)
-  expect crossed_with(habit, Crossing.new(1 + Int(later % 12), seed)).outcome() == :across
+  expect crossed_with(habit, Crossing.new(windy_rope(later), seed)).outcome() == :across
 }
 
 test "a steady walker gets across in winds where a firmer hand swung off the rope" {
@@ -30,8 +30,8 @@ test "a steady walker gets across in winds where a firmer hand swung off the rop
 }
 
 // Stops or sets off at random moments, which are `spell` ticks apart on average.
-fn crossed_fitfully(level: Level, seed: u64, spell: Int) -> Crossing {
-  var crossing = Crossing.new(level, seed), whims = random.new(seed +% 77), is_walking = false
+fn crossed_fitfully(rope: Rope, seed: u64, spell: Int) -> Crossing {
+  var crossing = Crossing.new(rope, seed), whims = random.new(seed +% 77), is_walking = false
   play_steadily(edit crossing, _ => {
     if whims.below(spell) == 0 { is_walking = not is_walking }
     if is_walking { :walk } else { :stand }
@@ -42,19 +42,20 @@ fn crossed_fitfully(level: Level, seed: u64, spell: Int) -> Crossing {
 
 test "a steady walker who stops and starts at random gets across" (seed: u64, later: u8) {
   set_time_limit(120s)
-  expect crossed_fitfully(1 + Int(later % 12), seed, each(15, 40, 100)).outcome() == :across
+  expect crossed_fitfully(windy_rope(later), seed, each(15, 40, 100)).outcome() == :across
 }
 
-// The last of these fell in lulls of less than 40 ticks, and the rest in gusts of strength 4.
-test "a steady walker who stops and starts gets across with the seeds that once felled one" {
-  (level, seed, spell) =
-    each((6, 4171, 100), (7, 416, 40), (8, 834, 70), (9, 720, 40), (9, 978, 100), (9, 21577, 40))
-  expect crossed_fitfully(level, u64(seed), spell).outcome() == :across
+// These show that the limits on a gust are needed. The first three fall if a gust may reach 4, the
+// next if a lull may be under 40 ticks, and the last two if both limits are lifted.
+test "a steady walker who stops and starts gets across where a harsher wind would fell it" {
+  (rope, seed, spell) =
+    each((6, 4171, 100), (7, 416, 40), (8, 856, 100), (8, 787, 40), (8, 834, 70), (8, 506, 40))
+  expect crossed_fitfully(rope, u64(seed), spell).outcome() == :across
 }
 
 test "a steady walker who never stops, or never starts, stays within 20 degrees" (seed: u64) {
   gait = each(Move.walk, :stand)
-  var crossing = Crossing.new(12, seed)
+  var crossing = Crossing.new(8, seed)
   play_steadily(edit crossing, now => {
     expect now.walker.lean.abs() <= 20 * degree
     if now.ticks < 60 * ticks_per_second { gait } else { none }
@@ -83,7 +84,7 @@ test "standing around earns nothing, however upright it is" {
 }
 
 test "poise is 10 points for each meter that's walked within 5 degrees" {
-  var crossing = Crossing.new(9, 1), poised = 0
+  var crossing = Crossing.new(8, 1), poised = 0
   play_steadily(edit crossing, now => {
     if now.outcome() is none and now.walker.lean.abs() < 5 * degree { poised += 1 }
     :walk

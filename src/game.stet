@@ -2,7 +2,8 @@
 // `press`, and time only by `tick`.
 import random
 import ./crossing { Crossing, Move }
-import ./logbook { Logbook, Rope, last_rope }
+import ./logbook { Logbook }
+import ./rope { Rope, last_rope }
 import ./walker { degree }
 
 // What a key can do on the board, and away from it.
@@ -34,17 +35,16 @@ pub type Game {
   // How long the fall or the cheering has been going on.
   pub readonly ticks_since_end: Size = 0,
 }
-  claim @crossing.level <= 8
   claim if @mode is :board { @is_paused and @crossing.is_at_start() }
   // **A locked rope can't be crossed for points.** The rope before it has to have a best.
-  claim if @mode is :full_speed and @crossing.level > 1 {
-    @logbook.best(@crossing.level - 1) is not none
+  claim if @mode is :full_speed and @crossing.rope > 1 {
+    @logbook.best(@crossing.rope - 1) is not none
   }
   // **Going back is always practice.**
   claim if @crossing.went_back_to is not none { @mode is :practice }
   // **A finish at full speed always counts,** and so opens the next rope.
   claim if @mode is :full_speed and @crossing.outcome() == :across {
-    @logbook.best(@crossing.level) is some(best) and best >= @crossing.points().total()
+    @logbook.best(@crossing.rope) is some(best) and best >= @crossing.points().total()
   }
   claim if @crossing.outcome() is none { @ticks_since_end == 0 }
   // **No best is lost or lowered,** and only a tick or a save changes any.
@@ -69,7 +69,7 @@ pub fn Game.new(seed: u64, logbook: Logbook = Logbook.new()) -> Game {
 }
 
 // The rope that's being crossed, or is selected on the board.
-pub fn Game.rope(self) -> Rope { Rope(@crossing.level) }
+pub fn Game.rope(self) -> Rope { @crossing.rope }
 
 pub fn Game.is_on_rope(self) -> Bool { @crossing.outcome() is none }
 
@@ -110,7 +110,7 @@ pub fn Game.press(edit self, command: Command) {
     @is_on_rope()
       and not @is_paused
       and @crossing.is_at_start()
-      and @crossing.level == old @crossing.level
+      and @crossing.rope == old @crossing.rope
       and @mode == old @mode
       and @logbook == old @logbook
   }
@@ -131,9 +131,9 @@ pub fn Game.press(edit self, command: Command) {
   // From the far platform, the same key leads to a longer rope, or else to the board.
   claim if (old @crossing).outcome() == :across and command is :go_on {
     @crossing.is_at_start()
-      and if old @mode is :full_speed and old @crossing.level < 8 {
+      and if old @mode is :full_speed and old @crossing.rope < 8 {
         @mode is :full_speed
-          and @crossing.level == old @crossing.level + 1
+          and @crossing.rope == old @crossing.rope + 1
           and @crossing.meters() > (old @crossing).meters()
       } else {
         @mode is :board
@@ -236,7 +236,7 @@ pub fn Game.tick(edit self) {
         and old @crossing.went_back_to is none
         and (old self).is_on_rope()
         and @crossing.outcome() == :across
-        and other == @crossing.level
+        and other == @crossing.rope
         and @logbook.best(other) is some(best)
         and best == @crossing.points().total()
     }

@@ -25,9 +25,7 @@ test "a crossing is scored once, and the next is longer" {
   expect game.logbook.score() == earned and earned > 500
 
   game.press(:go_on)
-  expect game.crossing.level == 2
-    and game.crossing.meters() == 25
-    and game.logbook.score() == earned
+  expect game.crossing.rope == 2 and game.crossing.meters() == 25 and game.logbook.score() == earned
 }
 
 test "after a fall, moves and pauses do nothing, and the retry key starts again" {
@@ -41,7 +39,7 @@ test "after a fall, moves and pauses do nothing, and the retry key starts again"
   expect game.crossing.outcome() == :fell and game.falls == 1 and game.ticks_since_end == 3
 
   game.press(:go_on)
-  expect game.is_on_rope() and game.crossing.level == 1 and game.crossing.walker.walked == 0
+  expect game.is_on_rope() and game.crossing.rope == 1 and game.crossing.walker.walked == 0
 }
 
 test "the retry key doesn't restart a crossing that's under way" {

@@ -40,7 +40,7 @@ fn tenths_text(tenths: Int) -> Text { "{tenths / 10}.{tenths % 10}" }
 
 fn draw_progress(edit frame: Frame, row: Int, game: Game) {
   crossing = game.crossing
-  frame.put(1, row, "CROSSING {crossing.level}", strong)
+  frame.put(1, row, "CROSSING {crossing.rope}", strong)
   frame.append("  {crossing.whole_meters_behind()}/{crossing.meters()} m", Style {})
   if game.mode is :practice {
     put_centered(edit frame, row, " PRACTICE ", Style { color: :cyan, bold: true, reverse: true })

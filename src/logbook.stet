@@ -1,9 +1,6 @@
 // The best points on each rope, and what follows from them: medals, open ropes and the score.
 import json { Json }
-import ./crossing { meters_of }
-
-pub const last_rope = 8
-pub type Rope = Int where 1 <= it <= last_rope
+import ./rope { Rope, last_rope, meters_of }
 
 pub type Medal = bronze | silver | gold
 

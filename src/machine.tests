@@ -2,10 +2,10 @@
 import server/scenarios { HostProcess, start_command, wait }
 import ./crossing { Move }
 import ./expert { script_for }
-import ./logbook { Rope }
 import ./main as program
 import ./players { waiting_on_rope }
 import ./replay { last_frame }
+import ./rope { Rope }
 
 pub fn with_machine(files: [(Str, [u8])], scene: fn()) {
   scenarios.run(program.main, autostart: false, settings: ["HOME=/ann", "NO_COLOR=1"], files, scene)

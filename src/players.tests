@@ -1,7 +1,8 @@
 // Players that the tests of several modules use.
 import ./crossing { Crossing, Move }
 import ./game { Game }
-import ./logbook { Logbook, Rope }
+import ./logbook { Logbook }
+import ./rope { Rope }
 import ./steady { Sight, SteadyPlayer }
 
 // A logbook in which the first ropes have these bests.
@@ -10,6 +11,9 @@ pub fn logbook_with(bests: [u16]) -> Logbook {
   for index, best in bests { _ = logbook.record(index + 1, best) }
   logbook
 }
+
+// Any rope, for a generated test. Five draws in twelve get the eighth, whose wind is the harshest.
+pub fn windy_rope(draw: u8) -> Rope { min(1 + Int(draw % 12), 8) }
 
 // A game in which this rope has just been taken from the board.
 pub fn waiting_on_rope(rope: Rope, seed: u64 = 1) -> Game {

@@ -1,8 +1,8 @@
 // Practice, as the player meets it.
 import ./crossing { Move }
 import ./game { Game }
-import ./logbook { Rope }
 import ./players { logbook_with, practicing, waiting_on_rope, walk_to_the_end }
+import ./rope { Rope }
 import ./sitting { Sitting, down, heading_of, ropes_on, up }
 
 test "T practices a locked rope, and the walker waits to step out" {

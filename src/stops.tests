@@ -1,9 +1,10 @@
 // Searches for the stops and starts that are worst for the steady walker. A whole crowd of walkers
 // is out in one wind, and five times a second each splits into one who walks and one who stands.
 // Only one is kept of those who are nearly alike, so this is a search and not a proof.
+import ./rope { Rope }
 import ./steady { Sight, SteadyPlayer }
 import ./walker { Walker, degree, gait_steps, step_ticks, ticks_per_second }
-import ./wind { Level, Wind }
+import ./wind { Wind }
 
 type Trial { walker: Walker, player: SteadyPlayer }
 
@@ -38,8 +39,8 @@ fn split(crowd: [Trial], may_set_off: Bool) -> List<Trial> {
 
 // Returns the worst lean that it finds in half a minute. The walker may stop at any time, and set
 // off at any time until it notices flags that show `waits_at` or more.
-fn worst_lean(level: Level, seed: u64, waits_at: Int) -> Int {
-  var wind = Wind.new(level, seed), worst = 0
+fn worst_lean(rope: Rope, seed: u64, waits_at: Int) -> Int {
+  var wind = Wind.new(rope, seed), worst = 0
   var crowd: List<Trial> = [Trial { walker: Walker.new(), player: SteadyPlayer.new() }]
   for tick in 0..30 * ticks_per_second {
     (push, flags) = (wind.push(), wind.flags())
@@ -63,10 +64,11 @@ fn worst_lean(level: Level, seed: u64, waits_at: Int) -> Int {
 
 test "no stops and starts fell a steady walker who doesn't set off in a gust of 3" (seed: u64) {
   set_time_limit(120s)
-  expect worst_lean(1 + Int(seed % 9), seed, waits_at: 3) < 30 * degree
+  expect worst_lean(min(1 + Int(seed % 9), 8), seed, waits_at: 3) < 30 * degree
 }
 
-// The search is only worth anything if it can find a fall. README.md admits to this one.
+// The search is only worth anything if it can find a fall. README.md admits to this one. No
+// gust reaches 4, so this walker never waits.
 test "the search finds that setting off at the worst moments in gusts of 3 can cause a fall" {
-  expect any seed in 0..9 { worst_lean(9, u64(seed), waits_at: 4) >= 30 * degree }
+  expect any seed in 0..9 { worst_lean(8, u64(seed), waits_at: 4) >= 30 * degree }
 }

@@ -60,7 +60,7 @@ test "a steady player gets across on what the screen shows, and every frame has 
     }
   }
 
-  expect sitting.game.crossing.level == 4 and sitting.game.crossing.outcome() == :across
+  expect sitting.game.crossing.rope == 4 and sitting.game.crossing.outcome() == :across
 }
 
 test "with seed 7, the third rope's first gust says BRACE at 0.8 s and not at 0.9 s" {

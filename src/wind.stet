@@ -1,11 +1,9 @@
 // The wind over one crossing: a gust, its lull, and then the next, for as long as it takes.
 import random { Rng }
 import ./gust { BlowTicks, Gust, LullTicks, Signal, Strength }
+import ./rope { Rope }
 import ./steady { Understudy, is_survivable }
 import ./walker { Force, Walker, ticks_per_second }
-
-// Which crossing this is.
-pub type Level = Size where it >= 1
 
 const opening_calm = 3 * ticks_per_second
 
@@ -15,7 +13,7 @@ const strongest_fair_gust = 3
 const shortest_fair_lull = 40
 
 pub type Wind {
-  pub readonly level: Level,
+  pub readonly rope: Rope,
   rng: Rng,
   // The latest gust, which is none in the opening calm.
   pub readonly gust: Gust? = none,
@@ -31,10 +29,10 @@ pub type Wind {
   claim @understudies.map(understudy => understudy.walker.is_walking) == [true, false]
 
 // Later crossings have stronger gusts and shorter lulls, until they're as much as anyone can take.
-fn propose_gust(level: Level, edit rng: Rng) -> Gust {
-  strongest = min(1 + level / 2, strongest_fair_gust)
-  weakest = (level / 2 - 1).clamp(1, strongest)
-  shortest_lull = max(110 - 10 * level, shortest_fair_lull)
+fn propose_gust(rope: Rope, edit rng: Rng) -> Gust {
+  strongest = min(1 + rope / 2, strongest_fair_gust)
+  weakest = (rope / 2 - 1).clamp(1, strongest)
+  shortest_lull = max(110 - 10 * rope, shortest_fair_lull)
   Gust {
     side: if rng.below(2) == 0 { :left } else { :right },
     strength: Strength(rng.between(weakest, strongest)),
@@ -43,11 +41,11 @@ fn propose_gust(level: Level, edit rng: Rng) -> Gust {
   }
 }
 
-pub fn Wind.new(level: Level, seed: u64) -> Wind {
+pub fn Wind.new(rope: Rope, seed: u64) -> Wind {
   claim result.gust is none
 
   understudies = [true, false].map(is_walking => Understudy.new(Walker.new(), is_walking))
-  Wind { level, rng: random.new(seed), understudies }
+  Wind { rope, rng: random.new(seed), understudies }
 }
 
 pub fn Wind.push(self) -> Force {
@@ -85,7 +83,7 @@ pub fn Wind.tick(edit self) {
   if not @is_gust_due() { return }
 
   // If this one fails, the lull lasts another tick, and then there's a new proposal.
-  proposed = propose_gust(@level, edit @rng)
+  proposed = propose_gust(@rope, edit @rng)
   if @understudies.all(understudy => understudy.could_ride_out(proposed))
       and is_survivable(proposed) {
     @gust = proposed

@@ -1,11 +1,11 @@
 import ./crossing { Crossing }
-import ./players { play_steadily }
+import ./players { play_steadily, windy_rope }
 import ./walker { notch }
 
 // The wind's average push over five minutes, in hundredths of a notch.
-pub fn average_push(level: Level) -> Int {
+pub fn average_push(rope: Rope) -> Int {
   ticks = 300 * ticks_per_second
-  var wind = Wind.new(level, 1), total = 0
+  var wind = Wind.new(rope, 1), total = 0
   for _ in 0..ticks {
     total += wind.push().abs()
     wind.tick()
@@ -15,24 +15,24 @@ pub fn average_push(level: Level) -> Int {
 }
 
 test "later crossings are windier" {
-  pushes = [average_push(1), average_push(3), average_push(5), average_push(7), average_push(9)]
+  pushes = [average_push(1), average_push(3), average_push(5), average_push(7), average_push(8)]
   expect pushes[0] > 0
   for i in 1..pushes.size { expect pushes[i] > pushes[i - 1] }
 }
 
-test "at every level, enough gusts pass their rehearsal that the wind never stalls" {
-  level: Level = each(1, 2, 4, 6, 8, 9, 1000)
-  var rng = random.new(level), passed = 0
+test "on every rope, enough gusts pass their rehearsal that the wind never stalls" {
+  rope: Rope = each(1..=8)
+  var rng = random.new(u64(each(rope, 9, 1000))), passed = 0
   for _ in 0..40 {
-    if is_survivable(propose_gust(level, edit rng)) { passed += 1 }
+    if is_survivable(propose_gust(rope, edit rng)) { passed += 1 }
   }
 
   expect passed >= 10
-  if level >= 8 { expect passed < 40 }
+  if rope == 8 { expect passed < 40 }
 }
 
 test "whenever the wind pushes, the flags have said so for two seconds" (seed: u64, later: u8) {
-  var wind = Wind.new(1 + Int(later % 12), seed), shown = List<Signal?>()
+  var wind = Wind.new(windy_rope(later), seed), shown = List<Signal?>()
   for _ in 0..20 * ticks_per_second {
     shown.push(wind.flags())
     if wind.push() != 0 {
@@ -50,7 +50,7 @@ test "whenever the wind pushes, the flags have said so for two seconds" (seed: u
 
 test "what's rehearsed is what's played, tick for tick" (seed: u64, later: u8) {
   (gait, understudy) = each((crossing.Move.walk, 0), (:stand, 1))
-  var played = Crossing.new(1 + Int(later % 12), seed)
+  var played = Crossing.new(windy_rope(later), seed)
   played.make_move(gait)
   play_steadily(edit played, now => {
     expect now.walker == now.wind.understudies[understudy].walker
@@ -63,7 +63,7 @@ test "what's rehearsed is what's played, tick for tick" (seed: u64, later: u8) {
 // If an understudy got into trouble, every proposal would fail, and the wind would never blow
 // again.
 test "the next gust comes within a second of the end of a lull" (seed: u64, later: u8) {
-  var wind = Wind.new(1 + Int(later % 12), seed)
+  var wind = Wind.new(windy_rope(later), seed)
   for _ in 0..60 * ticks_per_second {
     wind.tick()
     due = if wind.gust is some(latest) { latest.ticks() } else { opening_calm }
