@@ -24,8 +24,6 @@ pub table strength_color(strength: Strength) -> Rgb {
   1 => rgb(0x5fe88a)
   2 => rgb(0xffe14d)
   3 => rgb(0xff9a2e)
-  4 => rgb(0xff4545)
-  5 => rgb(0xff5ce1)
 }
 
 pub fn draw(edit picture: Picture, camera: Camera, crossing: Crossing, seconds: F64) {

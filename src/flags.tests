@@ -21,7 +21,7 @@ test "a flag points downwind, and is longer in a stronger gust" {
   side = each(Side.all)
   phase = each(gust.Phase.coming(50), :blowing, :easing)
   var shorter = 1
-  for strength in 1..=5 {
+  for strength in 1..=3 {
     (left, right) = reach_of(Signal { side, strength, phase })
     (downwind, upwind) = if side is :left { (left, right) } else { (right, left) }
     expect upwind <= 1 and downwind > shorter

@@ -12,7 +12,7 @@ test "the wind row gives a gust's direction, strength and timing" {
     (none, "calm"),
     (some(Signal { side: :left, strength: 3, phase: :coming(50) }), "<<< GUST 3 in 2.0 s <<<"),
     (some(Signal { side: :right, strength: 1, phase: :coming(1) }), "> GUST 1 in 0.1 s >  BRACE ←"),
-    (some(Signal { side: :right, strength: 5, phase: :blowing }), ">>>>> GUST 5 blowing  >>>>>"),
+    (some(Signal { side: :right, strength: 3, phase: :blowing }), ">>> GUST 3 blowing  >>>"),
     (some(Signal { side: :left, strength: 2, phase: :easing }), "<< GUST 2 easing   <<  RELEASE"),
   )
   expect row_drawn_by((edit frame) => draw_wind(edit frame, 0, flags)) == expected

@@ -11,20 +11,29 @@ const ramp_ticks = 20
 // begins to die away.
 const easing_ticks = ramp_ticks + 15
 
-// How many notches of the pole it takes to balance a gust.
-pub const max_strength = 5
-pub type Strength = Int where 1 <= it <= max_strength
+// The wind keeps to these limits. A harsher gust can pass its rehearsals, and still fell a steady
+// walker who stops and starts: the pole has too little room to spare, or a swing too little time to
+// die down.
+pub const max_strength = 3
+pub const min_lull_ticks = 40
 
+// How many notches of the pole it takes to balance a gust.
+pub type Strength = Int where 1 <= it <= max_strength
 pub type BlowTicks = Int where 60 <= it <= 150
-pub type LullTicks = Int where 20 <= it <= 150
+pub type LullTicks = Int where min_lull_ticks <= it <= 150
+
+// The wind never blows a gale, and nothing can draw one. A gust can hold one only so that a test
+// can show that the rehearsals refuse it.
+pub const gale_strength = 5
+type StrengthOrGale = Int where 1 <= it <= gale_strength
 
 // `side` is the side that it pushes the walker toward. The lull is the calm that follows it.
-pub data Gust { side: Side, strength: Strength, blow_ticks: BlowTicks, lull_ticks: LullTicks }
+pub data Gust { side: Side, strength: StrengthOrGale, blow_ticks: BlowTicks, lull_ticks: LullTicks }
 
 pub type Phase = coming(ticks_left: Size) | blowing | easing
 
 // What the flags show. In calm air there's no signal, and they hang limp.
-pub data Signal { side: Side, strength: Strength, phase: Phase }
+pub data Signal { side: Side, strength: StrengthOrGale, phase: Phase }
 
 fn Gust.end(self) -> Size { warning_ticks + @blow_ticks }
 

@@ -1,4 +1,4 @@
-import ./gust { BlowTicks, Strength }
+import ./gust { BlowTicks, Strength, gale_strength }
 
 test "the steady player reacts 0.28 s late, and then taps five times a second" {
   var player = SteadyPlayer.new(), taps = List<Int>()
@@ -25,8 +25,10 @@ test "nearly every moderate gust with a long lull is survivable" {
   expect refused <= 9
 }
 
+// The wind never proposes a gale. It's here to show that a rehearsal can fail for strength alone,
+// which a real gust with so long a lull seldom does.
 test "a long gale isn't survivable, even with a long lull" {
-  gale = Gust { side: each(Side.all), strength: 5, blow_ticks: 150, lull_ticks: 150 }
+  gale = Gust { side: each(Side.all), strength: gale_strength, blow_ticks: 150, lull_ticks: 150 }
   expect not is_survivable(gale)
 }
 

@@ -1,16 +1,11 @@
 // The wind over one crossing: a gust, its lull, and then the next, for as long as it takes.
 import random { Rng }
-import ./gust { BlowTicks, Gust, LullTicks, Signal, Strength }
+import ./gust { BlowTicks, Gust, LullTicks, Signal, Strength, max_strength, min_lull_ticks }
 import ./rope { Rope }
 import ./steady { Understudy, is_survivable }
 import ./walker { Force, Walker, ticks_per_second }
 
 const opening_calm = 3 * ticks_per_second
-
-// Harsher gusts than this can pass their rehearsals, and still fell a steady walker who stops and
-// starts: the pole has too little room to spare, or a swing too little time to die down.
-const strongest_fair_gust = 3
-const shortest_fair_lull = 40
 
 pub type Wind {
   pub readonly rope: Rope,
@@ -30,9 +25,9 @@ pub type Wind {
 
 // Later crossings have stronger gusts and shorter lulls, until they're as much as anyone can take.
 fn propose_gust(rope: Rope, edit rng: Rng) -> Gust {
-  strongest = min(1 + rope / 2, strongest_fair_gust)
+  strongest = min(1 + rope / 2, max_strength)
   weakest = (rope / 2 - 1).clamp(1, strongest)
-  shortest_lull = max(110 - 10 * rope, shortest_fair_lull)
+  shortest_lull = max(110 - 10 * rope, min_lull_ticks)
   Gust {
     side: if rng.below(2) == 0 { :left } else { :right },
     strength: Strength(rng.between(weakest, strongest)),
