@@ -1,5 +1,5 @@
 import ./expert { cross_for, fall_at }
-import ./players { waiting_on_rope, walk_to_the_end }
+import ./players { attempt_of, crossing_of, waiting_on_rope, walk_to_the_end }
 import ./sitting { Sitting, heading_of, ropes_on, up }
 import ./wind { average_push }
 
@@ -36,10 +36,11 @@ test "the player is promised a windier rope just when the next one has more wind
   for _ in 0..8 {
     walk_to_the_end(edit game, is_steady: true)
     var frame = Frame.new((80, 4))
-    draw(edit frame, 0, game)
-    crossed = average_push(game.crossing.rope)
+    draw(edit frame, 0, game, attempt_of(game))
+    crossed = average_push(crossing_of(game).rope)
     game.press(:go_on)
-    expect frame.text().contains("windier") == (average_push(game.crossing.rope) > crossed)
+    is_windier = game.stage is :rope(next) and average_push(next.crossing.rope) > crossed
+    expect frame.text().contains("windier") == is_windier
   }
 }
 

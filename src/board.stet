@@ -13,7 +13,7 @@ table medal_color(medal: Medal) -> Color {
   :gold   => :yellow
 }
 
-pub fn draw(edit frame: Frame, game: Game) {
+pub fn draw(edit frame: Frame, game: Game, selected: Rope) {
   frame.put(1, 0, "TIGHTROPE IN THE WIND", strong)
   draw_totals(edit frame, 0, game)
   if game.is_unsaved {
@@ -23,14 +23,14 @@ pub fn draw(edit frame: Frame, game: Game) {
   top = (frame.rows - last_rope) / 2 - 2
   put_centered(edit frame, top, heading, faint)
   for rope in 1..=last_rope {
-    draw_rope(edit frame, top + rope, game.logbook, rope, is_selected: rope == game.rope())
+    draw_rope(edit frame, top + rope, game.logbook, rope, is_selected: rope == selected)
   }
 
-  if not game.logbook.is_open(game.rope()) {
+  if not game.logbook.is_open(selected) {
     put_centered(
       edit frame,
       top + last_rope + 2,
-      "Cross rope {game.rope() - 1} to open it, or press T to practice",
+      "Cross rope {selected - 1} to open it, or press T to practice",
       strong,
     )
   }

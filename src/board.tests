@@ -1,4 +1,4 @@
-import ./players { logbook_with, walk_to_the_end }
+import ./players { crossing_of, logbook_with, walk_to_the_end }
 import ./sitting { Sitting, down, left, ropes_on, up }
 
 test "a new board fits the smallest screen, with the first rope selected and the rest locked" {
@@ -40,7 +40,7 @@ test "Enter or Space takes an open rope, and the walker waits to step out" {
   var sitting = Sitting.new(Game.new(1, logbook_with([550, 650])))
   screen = sitting.play("{up}{each("\r", " ")}", 5s).text()
   expect screen.contains("CROSSING 2  0/25 m") and screen.contains("Press ↑ to step out")
-  expect sitting.game.crossing.ticks == 0
+  expect crossing_of(sitting.game).ticks == 0
 }
 
 test "B does nothing under way, and from a wait or a pause it leaves with nothing recorded" {
@@ -49,7 +49,7 @@ test "B does nothing under way, and from a wait or a pause it leaves with nothin
   expect sitting.play(" b").text() == board
 
   _ = sitting.play(" {up}")
-  expect sitting.play("b").text().contains("LEAN") and sitting.game.crossing.ticks == 2
+  expect sitting.play("b").text().contains("LEAN") and crossing_of(sitting.game).ticks == 2
   expect sitting.play("pB").text() == board
 }
 

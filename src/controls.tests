@@ -1,7 +1,7 @@
 // What each key does on the rope.
 import ./game { Game }
 import ./picture { Look }
-import ./players { waiting_on_rope, walk_to_the_end }
+import ./players { crossing_of, waiting_on_rope, walk_to_the_end }
 import ./sitting { Sitting, down, left, right, up }
 
 test "arrows and letters of either case slide the pole, walk and stand" {
@@ -9,16 +9,17 @@ test "arrows and letters of either case slide the pole, walk and stand" {
     each((left, right, up, down), ("a", "d", "w", "s"), ("A", "D", "W", "S"))
   var sitting = Sitting.new()
   _ = sitting.play("{go_right}{go_right}{go_right}{go_left}{walk}")
-  expect sitting.game.crossing.walker.pole.aim == 2 and sitting.game.crossing.walker.is_walking
+  expect crossing_of(sitting.game).walker.pole.aim == 2
+    and crossing_of(sitting.game).walker.is_walking
   _ = sitting.play(stand)
-  expect not sitting.game.crossing.walker.is_walking
+  expect not crossing_of(sitting.game).walker.is_walking
 }
 
 test "the title waits for a key, and P pauses" {
   var sitting = Sitting.new()
   expect sitting.play("", 5s).text().contains("TIGHTROPE IN THE WIND")
   expect not sitting.play(up).text().contains("TIGHTROPE")
-  expect sitting.play("p").text().contains("PAUSED") and sitting.game.crossing.ticks == 1
+  expect sitting.play("p").text().contains("PAUSED") and crossing_of(sitting.game).ticks == 1
 }
 
 test "one key retries after a fall" {
@@ -37,7 +38,7 @@ test "taps don't slide the pole while the screen is too small to show it" {
   sitting.session.resize((50, 20))
   _ = sitting.play("")
   _ = sitting.play(left.repeat(7))
-  expect sitting.game.crossing.walker.pole.aim == 0
+  expect crossing_of(sitting.game).walker.pole.aim == 0
 }
 
 const all_keys: List<Text> = [left, right, up, down, "\r", "\t"]

@@ -33,8 +33,8 @@ pub type Crossing {
   last_calm: Spot,
   // Where going back leads, which is what `last_calm` was as the walker reached the last mark.
   checkpoint: Spot,
-  // The time that the clock was last put back to, if the walker has gone back.
-  pub readonly went_back_to: Size? = none,
+  // What `ticks` was last put back to, if the walker has gone back.
+  rewound_ticks: Size? = none,
   // What the flags showed before each tick since the start, or since going back.
   flown: ProofOnly<List<Signal?>> = proof_only([]),
   // How things stood at each tick on the clock, up to and including this one.
@@ -45,7 +45,7 @@ pub type Crossing {
   claim identical(@trail[@last_calm.ticks], @last_calm)
   claim identical(@trail[@checkpoint.ticks], @checkpoint)
   claim @wind.rope == @rope
-  claim @flown.size == @ticks - (@went_back_to else 0)
+  claim @flown.size == @ticks - (@rewound_ticks else 0)
   claim if @wind.gust is some(latest) and @wind.flags() is not none {
     @wind.age <= @flown.size
       and every age in 0..@wind.age { @flown[@flown.size - @wind.age + age] == latest.signal(age) }
@@ -55,7 +55,7 @@ pub type Crossing {
   claim if @here().is_calm() { @last_calm.ticks == @ticks }
   claim @checkpoint.walked <= @last_calm.walked <= @walker.walked
   claim @checkpoint.walked < 30 * meters_of(@rope)
-  claim every method { old @went_back_to is none or @went_back_to is not none }
+  claim every method { old @rewound_ticks is none or @rewound_ticks is not none }
 
 // Whether the flags give this push's direction, and at least its strength.
 spec fn warns_of(flags: Signal?, push: Int) -> Bool {
@@ -76,6 +76,8 @@ pub fn Crossing.new(rope: Rope, seed: u64) -> Crossing {
 spec fn Crossing.here(self) -> Spot {
   Spot { walked: @walker.walked, ticks: @ticks, poised_ticks: @poised_ticks, wind: @wind }
 }
+
+pub spec fn Crossing.has_gone_back(self) -> Bool { @rewound_ticks is not none }
 
 // Upright, still and rested, in calm air.
 pub spec fn Crossing.is_at_start(self) -> Bool {
@@ -170,7 +172,7 @@ pub fn Crossing.checkpoint_meters(self) -> Int { @checkpoint.walked / ticks_per_
 // Upright, still and rested at the other's checkpoint, with that moment's wind, time and poise.
 pub spec fn Crossing.is_back_at_checkpoint_of(self, other: Crossing) -> Bool {
   @rope == other.rope
-    and @went_back_to == other.checkpoint.ticks
+    and @rewound_ticks == other.checkpoint.ticks
     and @walker is Walker { lean: 0, spin: 0, fatigue: 0, is_walking: false, .. }
     and @walker.pole.is_at_rest()
     and identical(@here(), other.checkpoint)
@@ -191,7 +193,7 @@ pub fn Crossing.go_back(edit self) {
   @ticks = @checkpoint.ticks
   @poised_ticks = @checkpoint.poised_ticks
   @last_calm = @checkpoint
-  @went_back_to = @ticks
+  @rewound_ticks = @ticks
   @flown = proof_only([])
   @trail = proof_only(@trail[..@ticks + 1])
 }

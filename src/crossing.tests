@@ -1,6 +1,6 @@
 import random
 import ./gust { Gust }
-import ./players { play_steadily, practicing, windy_rope }
+import ./players { crossing_of, play_steadily, practicing, windy_rope }
 
 type Habit = never_stops | stops_for_gusts | stops_and_starts | dawdles
 
@@ -135,7 +135,7 @@ test "time, poise and a calm wind go back to the arrival, however long the walke
 
 // With this seed, rope 8 has a gust blowing at 5 m, and another in its warning at 10 m.
 test "from a mark with the flags up, going back is to the last calm moment between steps" {
-  var crossing = copy practicing(8, seed: 7).crossing
+  var crossing = copy crossing_of(practicing(8, seed: 7))
   crossing.walk_steadily_to(each(150, 300))
   arrived = crossing
   expect arrived.wind.flags() is not none and arrived.wind.age > 0

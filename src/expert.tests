@@ -1,6 +1,7 @@
 // A player with no human limits, who can cross a rope for an exact score.
 import ./crossing { Crossing, Move }
 import ./game { Game }
+import ./players { attempt_of, crossing_of, is_on_rope }
 import ./walker { degree, max_notches, notch, pole_delay, ticks_per_second }
 import ./wind { Wind }
 
@@ -50,8 +51,8 @@ pub fn script_for(points: Int, start: Crossing) -> Script {
 }
 
 pub fn cross_for(points: Int, edit game: Game) {
-  for moves in script_for(points, game.crossing) {
-    if game.is_paused { game.press(:pause) }
+  for moves in script_for(points, crossing_of(game)) {
+    if not attempt_of(game).is_running() { game.press(:pause) }
     for move in moves { game.press(:move(move)) }
     game.tick()
   }
@@ -60,16 +61,16 @@ pub fn cross_for(points: Int, edit game: Game) {
 // Steps out, and walks as upright as can be until the walker is this many ticks of walking along.
 pub fn walk_upright_to(walked: Int, edit game: Game) {
   game.press(:move(:walk))
-  while game.is_on_rope() and game.crossing.walker.walked < walked {
-    for move in taps_toward(0, game.crossing) { game.press(:move(move)) }
+  while is_on_rope(game) and crossing_of(game).walker.walked < walked {
+    for move in taps_toward(0, crossing_of(game)) { game.press(:move(move)) }
     game.tick()
   }
 }
 
 pub fn stand_upright_until(edit game: Game, is_time: fn(Wind) -> Bool) {
   game.press(:move(:stand))
-  while game.is_on_rope() and not is_time(game.crossing.wind) {
-    for move in taps_toward(0, game.crossing) { game.press(:move(move)) }
+  while is_on_rope(game) and not is_time(crossing_of(game).wind) {
+    for move in taps_toward(0, crossing_of(game)) { game.press(:move(move)) }
     game.tick()
   }
 }
@@ -80,8 +81,9 @@ pub fn fall_at(meters: Int, edit game: Game) {
     walk_upright_to(walked, edit game)
     var thrown = copy game
     for _ in 0..2 * max_notches { thrown.press(:move(:slide(:right))) }
-    while thrown.is_on_rope() { thrown.tick() }
-    if thrown.crossing.outcome() == :fell and thrown.crossing.walker.walked / 30 == meters {
+    while is_on_rope(thrown) { thrown.tick() }
+    end = crossing_of(thrown)
+    if end.outcome() == :fell and end.walker.walked / 30 == meters {
       game = thrown
       return
     }

@@ -1,8 +1,8 @@
 // Draws the walker and the pole. The body is one rigid shape that's turned about the feet by the
 // true lean, with nothing smoothed or exaggerated.
 import math { pi }
+import ./attempt { Attempt }
 import ./camera { Camera }
-import ./game { Game }
 import ./picture { Picture, Point, Rgb, rgb }
 import ./walker { Walker, degree, max_fatigue, notch, step_ticks, ticks_per_second }
 
@@ -64,22 +64,22 @@ fn Pose.tumbled(self, seconds: F64) -> Pose {
   }
 }
 
-pub fn draw(edit picture: Picture, camera: Camera, game: Game) {
+pub fn draw(edit picture: Picture, camera: Camera, attempt: Attempt) {
   // **True pose.** On the rope, the body is drawn once, and turned by exactly the lean.
-  claim if game.is_on_rope() { draw_body.calls.size == 1 }
+  claim if attempt.is_on_rope() { draw_body.calls.size == 1 }
   claim before draw_body(_, drawn, _, _) {
-    if game.is_on_rope() {
-      identical(drawn.angle, (F64(game.crossing.walker.lean) / 1_000_000.0).to_radians())
+    if attempt.is_on_rope() {
+      identical(drawn.angle, (F64(attempt.crossing.walker.lean) / 1_000_000.0).to_radians())
     }
   }
 
-  walker = game.crossing.walker
+  walker = attempt.crossing.walker
   pose = pose_on_rope(camera, walker)
-  seconds = F64(game.ticks_since_end) / F64(ticks_per_second)
+  seconds = F64(attempt.ticks_since_end()) / F64(ticks_per_second)
 
   // Tired arms let the pole sink, and a walker who's across lifts it overhead.
   held_at = 1.15 - 0.25 * F64(walker.fatigue) / F64(max_fatigue)
-  match game.crossing.outcome() {
+  match attempt.crossing.outcome() {
     none => draw_body(edit picture, pose, walker, held_at)
     some(:fell) => if seconds < 3.0 {
       draw_body(edit picture, pose.tumbled(seconds), walker, held_at)

@@ -1,8 +1,9 @@
 import ./crossing
 import ./flags { strength_color }
+import ./game { Game }
 import ./picture { Look }
 import ./pixels { black, empty_picture, picture_on_screen, pixels_in, white }
-import ./players { waiting_on_rope, walk_to_the_end }
+import ./players { attempt_of, crossing_of, is_on_rope, waiting_on_rope, walk_to_the_end }
 import ./walker { Side }
 
 // Measures the angle from the feet to the middle of the head, in degrees, by looking at pixels.
@@ -35,19 +36,19 @@ fn toppling(side: Side, move: crossing.Move) -> List<Game> {
   var game = waiting_on_rope(1), moments = List<Game>()
   game.press(:move(move))
   game.press(:move(:slide(side)))
-  while game.is_on_rope() {
-    if game.crossing.ticks % 3 == 0 { moments.push(game) }
+  while is_on_rope(game) {
+    if crossing_of(game).ticks % 3 == 0 { moments.push(game) }
     game.tick()
   }
 
-  expect game.crossing.walker.lean.sign() == side.sign
+  expect crossing_of(game).walker.lean.sign() == side.sign
   moments
 }
 
 test "in a whole frame, the body is at the true lean all the way to a fall" {
   (size, tolerance) = each(((80, 24), 1.5), ((60, 60), 2.0), ((200, 60), 0.5))
   for game in toppling(each(Side.all), each(crossing.Move.walk, :stand)) {
-    true_lean = F64(game.crossing.walker.lean) / F64(degree)
+    true_lean = F64(crossing_of(game).walker.lean) / F64(degree)
     expect (lean_in(picture_on_screen(game, size, :painted)) - true_lean).abs() < tolerance
   }
 }
@@ -61,8 +62,8 @@ test "in a whole frame, the silhouette is where the painted walker is, and nowhe
     expect body.size > 0 and body.all(((x, y)) => silhouettes.at(x, y) == white)
 
     var alone = empty_picture(size, :painted), shadow = empty_picture(size, :silhouettes)
-    draw(edit alone, Camera.new(alone), game)
-    draw(edit shadow, Camera.new(shadow), game)
+    draw(edit alone, Camera.new(alone), attempt_of(game))
+    draw(edit shadow, Camera.new(shadow), attempt_of(game))
     expect pixels_in(shadow, white).all(((x, y)) => alone.at(x, y) != black)
   }
 }
@@ -87,7 +88,7 @@ test "a walker who falls is gone in three seconds" {
   walk_to_the_end(edit game, is_steady: false)
   for _ in 0..3 * ticks_per_second { game.tick() }
   empty = copy picture
-  draw(edit picture, Camera.new(picture), game)
+  draw(edit picture, Camera.new(picture), attempt_of(game))
   expect picture == empty
 }
 
@@ -105,7 +106,7 @@ test "a walker who falls keeps turning the same way" {
   side = each(Side.all)
   var game = waiting_on_rope(1)
   game.press(:move(:slide(side)))
-  while game.is_on_rope() { game.tick() }
+  while is_on_rope(game) { game.tick() }
   for _ in 0..5 { game.tick() }
   expect lean_in(picture_on_screen(game, (200, 60), :painted)) * F64(side.sign) > 45.0
 }

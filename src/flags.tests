@@ -3,7 +3,7 @@ import ./game { Game }
 import ./gorge
 import ./picture { Look }
 import ./pixels { black, empty_picture, picture_on_screen, pixels_in, pixels_where, white }
-import ./players { moments_of_play, play_steadily, waiting_on_rope }
+import ./players { attempt_of, crossing_of, moments_of_play, play_steadily, waiting_on_rope }
 import ./walker { Side, ticks_per_second }
 
 // Returns how many pixels a near flag reaches to the left of its staff, and to the right.
@@ -32,7 +32,7 @@ test "a flag points downwind, and is longer in a stronger gust" {
 test "in calm air a flag hangs" { expect reach_of(none) == (0, 0) }
 
 test "a flag in the gust's color is in view from one end of the rope to the other" {
-  var crossing = copy waiting_on_rope(1, seed: each(1, 2)).crossing
+  var crossing = copy crossing_of(waiting_on_rope(1, seed: each(1, 2)))
   play_steadily(edit crossing, now => {
     if now.wind.flags() is some(signal) and now.ticks % 5 == 0 {
       var picture = Picture.new(80, 19, :painted)
@@ -45,8 +45,8 @@ test "a flag in the gust's color is in view from one end of the rope to the othe
 }
 
 fn draw_as_of(game: Game, edit picture: Picture) {
-  seconds = F64(game.crossing.ticks) / F64(ticks_per_second)
-  draw(edit picture, Camera.new(picture), game.crossing, seconds)
+  seconds = F64(crossing_of(game).ticks) / F64(ticks_per_second)
+  draw(edit picture, Camera.new(picture), crossing_of(game), seconds)
 }
 
 fn is_near(a: Rgb, b: Rgb) -> Bool {
@@ -67,7 +67,7 @@ test "in every gust, the flags along the rope point the way that it pushes" {
   look = each(Look.all)
   var seen = Set<(Side, Int)>()
   for game in moments_of_play() {
-    signal = game.crossing.wind.flags() else continue
+    signal = crossing_of(game).wind.flags() else continue
     from_rope = cloth_of(game, (240, 40), look, signal.strength).map(((x, _)) => x - 120).sorted()
     expect (from_rope[0] + from_rope[from_rope.size - 1]).sign() == signal.side.sign
     seen.add((signal.side, signal.strength))
@@ -82,13 +82,13 @@ test "a whole frame has the flags, and only the walker hides any part of them" {
   look = each(Look.all)
   for game in moments_of_play() {
     var behind = empty_picture(size, look), walker = empty_picture(size, :painted)
-    gorge.draw(edit behind, Camera.new(behind), game.crossing)
+    gorge.draw(edit behind, Camera.new(behind), crossing_of(game))
     draw_as_of(game, edit behind)
-    figure.draw(edit walker, Camera.new(walker), game)
+    figure.draw(edit walker, Camera.new(walker), attempt_of(game))
     screen = picture_on_screen(game, size, look)
     expect pixels_in(walker, black).all(((x, y)) => screen.at(x, y) == behind.at(x, y))
 
-    signal = game.crossing.wind.flags() else continue
+    signal = crossing_of(game).wind.flags() else continue
     expect cloth_of(game, size, look, signal.strength).any(((x, y)) => walker.at(x, y) == black)
   }
 }

@@ -1,31 +1,35 @@
 import ./gust { Gust }
-import ./players { practicing, waiting_on_rope, walk_to_the_end }
+import ./players {
+  attempt_of, crossing_of, is_on_rope, practicing, waiting_on_rope, walk_to_the_end,
+}
 
 test "the game waits for the first key, and can be paused" {
   var game = waiting_on_rope(1)
   game.tick()
-  expect game.crossing.ticks == 0
+  expect crossing_of(game).ticks == 0
 
   game.press(:move(:walk))
   game.tick()
   game.press(:pause)
   game.tick()
-  expect game.crossing.ticks == 1 and game.crossing.walker.walked == 1
+  expect crossing_of(game).ticks == 1 and crossing_of(game).walker.walked == 1
 
   game.press(:pause)
   game.tick()
-  expect game.crossing.ticks == 2
+  expect crossing_of(game).ticks == 2
 }
 
 test "a crossing is scored once, and the next is longer" {
   var game = waiting_on_rope(1)
   walk_to_the_end(edit game, is_steady: true)
   for _ in 0..10 { game.tick() }
-  earned = game.crossing.points().total()
+  earned = crossing_of(game).points().total()
   expect game.logbook.score() == earned and earned > 500
 
   game.press(:go_on)
-  expect game.crossing.rope == 2 and game.crossing.meters() == 25 and game.logbook.score() == earned
+  expect crossing_of(game).rope == 2
+    and crossing_of(game).meters() == 25
+    and game.logbook.score() == earned
 }
 
 test "after a fall, moves and pauses do nothing, and the retry key starts again" {
@@ -36,10 +40,12 @@ test "after a fall, moves and pauses do nothing, and the retry key starts again"
     game.tick()
   }
 
-  expect game.crossing.outcome() == :fell and game.falls == 1 and game.ticks_since_end == 3
+  expect crossing_of(game).outcome() == :fell
+    and game.falls == 1
+    and attempt_of(game).ticks_since_end() == 3
 
   game.press(:go_on)
-  expect game.is_on_rope() and game.crossing.rope == 1 and game.crossing.walker.walked == 0
+  expect is_on_rope(game) and crossing_of(game).rope == 1 and crossing_of(game).walker.walked == 0
 }
 
 test "the retry key doesn't restart a crossing that's under way" {
@@ -47,11 +53,11 @@ test "the retry key doesn't restart a crossing that's under way" {
   game.press(:move(:walk))
   game.tick()
   game.press(:go_on)
-  expect game.crossing.walker.walked == 1
+  expect crossing_of(game).walker.walked == 1
 }
 
 fn first_gust(game: Game) -> Gust? {
-  var wind = copy game.crossing.wind
+  var wind = copy crossing_of(game).wind
   while wind.gust is none { wind.tick() }
   wind.gust
 }
@@ -74,15 +80,15 @@ test "any key that plays ends a pause" (move: Move) {
   game.press(:pause)
   game.press(:move(move))
   game.tick()
-  expect game.crossing.ticks == 2
+  expect crossing_of(game).ticks == 2
 }
 
 test "the score adds up over crossings, and each ending starts its own clock" {
   var game = waiting_on_rope(1), earned = 0
   for _ in 0..3 {
     walk_to_the_end(edit game, is_steady: true)
-    earned += game.crossing.points().total()
-    expect game.logbook.score() == earned and game.ticks_since_end == 0
+    earned += crossing_of(game).points().total()
+    expect game.logbook.score() == earned and attempt_of(game).ticks_since_end() == 0
     game.tick()
     game.press(:go_on)
   }
@@ -127,7 +133,7 @@ test "a wind depends only on the seed, the rope and which try it is" (
 }
 
 fn first_four_gusts(game: Game) -> Text {
-  var wind = copy game.crossing.wind, gusts = List<Text>()
+  var wind = copy crossing_of(game).wind, gusts = List<Text>()
   while gusts.size < 4 {
     wind.tick()
     if wind.age == 0 and wind.gust is some(gust) { gusts.push("{gust.side} {gust.strength}") }

@@ -1,5 +1,6 @@
 // The rows of text above and below the picture.
 import extra/tui { Color, Frame, Style }
+import ./attempt { Attempt }
 import ./crossing { Crossing, poised_lean }
 import ./flags { strength_color }
 import ./game { Game }
@@ -16,18 +17,18 @@ const dire_lean = 20 * degree
 // Taps that start 0.8 s before a gust bring the pole there along with it.
 const brace_ticks = 20
 
-pub fn draw(edit frame: Frame, game: Game) {
-  claim before draw_lean(_, _, lean) { lean == game.crossing.walker.lean }
+pub fn draw(edit frame: Frame, game: Game, attempt: Attempt) {
+  claim before draw_lean(_, _, lean) { lean == attempt.crossing.walker.lean }
   claim draw_lean called
-  claim before draw_wind(_, _, shown) { shown == game.crossing.wind.flags() }
-  claim if game.is_on_rope() { draw_wind called }
+  claim before draw_wind(_, _, shown) { shown == attempt.crossing.wind.flags() }
+  claim if attempt.is_on_rope() { draw_wind called }
 
-  walker = game.crossing.walker
-  draw_progress(edit frame, 0, game)
-  if game.is_on_rope() { draw_wind(edit frame, 1, game.crossing.wind.flags()) }
+  walker = attempt.crossing.walker
+  draw_progress(edit frame, 0, game, attempt)
+  if attempt.is_on_rope() { draw_wind(edit frame, 1, attempt.crossing.wind.flags()) }
   draw_lean(edit frame, frame.rows - 3, walker.lean)
   draw_pole(edit frame, frame.rows - 2, walker.pole)
-  draw_arms(edit frame, frame.rows - 2, game.crossing)
+  draw_arms(edit frame, frame.rows - 2, attempt.crossing)
   put_centered(
     edit frame,
     frame.rows - 1,
@@ -38,11 +39,11 @@ pub fn draw(edit frame: Frame, game: Game) {
 
 fn tenths_text(tenths: Int) -> Text { "{tenths / 10}.{tenths % 10}" }
 
-fn draw_progress(edit frame: Frame, row: Int, game: Game) {
-  crossing = game.crossing
+fn draw_progress(edit frame: Frame, row: Int, game: Game, attempt: Attempt) {
+  crossing = attempt.crossing
   frame.put(1, row, "CROSSING {crossing.rope}", strong)
   frame.append("  {crossing.whole_meters_behind()}/{crossing.meters()} m", Style {})
-  if game.mode is :practice {
+  if attempt.speed is :practice {
     put_centered(edit frame, row, " PRACTICE ", Style { color: :cyan, bold: true, reverse: true })
   }
 

@@ -1,4 +1,4 @@
-import ./players { play_steadily, waiting_on_rope }
+import ./players { attempt_of, crossing_of, is_on_rope, play_steadily, waiting_on_rope }
 import ./walker { Walker }
 
 fn row_drawn_by(draw_row: fn(edit Frame)) -> Text {
@@ -63,7 +63,7 @@ test "the pole and arms gauges follow the walker who's on the rope" {
   game.press(:move(:stand))
   for _ in 0..55 { game.tick() }
   game.press(:move(:slide(:left)))
-  draw(edit frame, game)
+  draw(edit frame, game, attempt_of(game))
   expect frame.text().lines()[22].trim() == "POLE  · · · · · · ◇ ■ · · · · · · ·  ARMS ■■■■□"
 }
 
@@ -79,11 +79,11 @@ test "after a fall, the needle is on its cross, and the number is still the true
 test "standing takes a bar from ARMS every two seconds, and worn-out arms fell nobody" {
   var game = waiting_on_rope(1, seed: 7)
   play_steadily(edit game, now => {
-    lost = now.crossing.ticks / 50
-    row = row_drawn_by((edit frame) => draw_arms(edit frame, 0, now.crossing))
+    lost = crossing_of(now).ticks / 50
+    row = row_drawn_by((edit frame) => draw_arms(edit frame, 0, crossing_of(now)))
     expect row == "ARMS {"■".repeat(5 - lost)}{"□".repeat(lost)}"
     if lost < 5 { :stand } else { none }
   })
 
-  expect game.is_on_rope() and game.crossing.walker.walked == 0
+  expect is_on_rope(game) and crossing_of(game).walker.walked == 0
 }

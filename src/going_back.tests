@@ -2,7 +2,7 @@
 import ./expert { fall_at, stand_upright_until, walk_upright_to }
 import ./game { Game }
 import ./logbook { Logbook }
-import ./players { practicing, waiting_on_rope }
+import ./players { attempt_of, crossing_of, is_on_rope, practicing, waiting_on_rope }
 import ./sitting { Sitting, ropes_on, up }
 
 // The game on the smallest screen, just after a fall at this meter.
@@ -16,10 +16,10 @@ fn fallen_at(meters: Int, take game: Game) -> Sitting {
 // meter at which they do.
 fn Sitting.next_lifts(self, count: Int) -> List<(Text, Int)> {
   var game = copy @game, lifts = List<(Text, Int)>()
-  while lifts.size < count and game.is_on_rope() {
-    walk_upright_to(game.crossing.walker.walked + 1, edit game)
-    if game.crossing.wind.flags() is some(flags) and flags.phase == :coming(50) {
-      lifts.push(("{flags.side} {flags.strength}", game.crossing.walker.walked / 30))
+  while lifts.size < count and is_on_rope(game) {
+    walk_upright_to(crossing_of(game).walker.walked + 1, edit game)
+    if crossing_of(game).wind.flags() is some(flags) and flags.phase == :coming(50) {
+      lifts.push(("{flags.side} {flags.strength}", crossing_of(game).walker.walked / 30))
     }
   }
 
@@ -32,12 +32,12 @@ fn Sitting.next_gusts(self, count: Int) -> Text {
 
 // Steps out, and returns the ticks that go by until the wind row shows a gust.
 fn Sitting.ticks_of_calm(edit self) -> Int {
-  start = @game.crossing.ticks
+  start = crossing_of(@game).ticks
   while not @render().text().contains("GUST") {
-    walk_upright_to(@game.crossing.walker.walked + 1, edit @game)
+    walk_upright_to(crossing_of(@game).walker.walked + 1, edit @game)
   }
 
-  @game.crossing.ticks - start
+  crossing_of(@game).ticks - start
 }
 
 test "after a fall at 17 m, G stands the walker at 15 m to wait for a key" {
@@ -150,7 +150,7 @@ test "G from before 5 m goes back to the start, and R then has the second try's 
 
   fall_at(9, edit sitting.game)
   expect sitting.play("r", 0ms).text().contains("0/30 m       PRACTICE      FALLS 1")
-  expect not sitting.game.is_paused and sitting.next_gusts(3) == "left 1, left 1, left 2"
+  expect attempt_of(sitting.game).is_running() and sitting.next_gusts(3) == "left 1, left 1, left 2"
 }
 
 test "G does nothing on the board, before stepping out, under way, in a pause or on the platform" {
@@ -165,7 +165,9 @@ test "G does nothing on the board, before stepping out, under way, in a pause or
   }
 
   expect pressed.play("gG").text() == left_alone.play("").text()
-  expect pressed.game.is_paused == left_alone.game.is_paused
+  if left_alone.game.stage is :rope(attempt) {
+    expect attempt_of(pressed.game).state == attempt.state
+  }
 }
 
 test "a pause after going back is an ordinary pause, even at the next mark" {

@@ -1,7 +1,7 @@
 import ./game { Game }
 import ./main as program { FreezingTerminal }
 import ./output { Output }
-import ./players { waiting_on_rope }
+import ./players { attempt_of, crossing_of, waiting_on_rope }
 
 with program
 
@@ -118,7 +118,7 @@ test "keys that arrive together cost no more painting than one does, and each of
 
   Stdin.after(130ms, "q")
   expect program.play(edit game, "book") == 0
-  expect game.crossing.walker.pole.aim == aim and game.crossing.ticks == 3
+  expect crossing_of(game).walker.pole.aim == aim and crossing_of(game).ticks == 3
 
   // The first frame and the three ticks take two runs each, and each of the six reads up to three.
   expect 8 < Output.is_backed_up.calls.size <= 8 + 6 * 3
@@ -134,22 +134,28 @@ fn after_pieces(pieces: [Str], gap: Duration) -> Game {
   game
 }
 
+fn aim_after_pieces(pieces: [Str], gap: Duration) -> Int {
+  crossing_of(after_pieces(pieces, gap)).walker.pole.aim
+}
+
 test "Left slides the pole one notch left, even if its code comes in two pieces" {
   run_as_written()
   (first, rest, gap) =
     each(("\x1b", "[D", 60ms), ("\x1b", "[D", 100ms), ("\x1b[", "D", 300ms), ("\x1b", "OD", 100ms))
-  expect after_pieces([first, rest], gap).crossing.walker.pole.aim == -1
+  expect aim_after_pieces([first, rest], gap) == -1
 }
 
 test "in a pause, a Down that comes in two pieces stands, and doesn't leave for the board" {
   run_as_written()
   game = after_pieces(["w", "p", "\x1b", "[B"], 100ms)
-  expect game.mode is :full_speed and not game.is_paused and not game.crossing.walker.is_walking
+  expect attempt_of(game).speed is :full
+    and attempt_of(game).is_running()
+    and not crossing_of(game).walker.is_walking
 }
 
 test "a typed D slides the pole right at once, even a second after the start of an arrow's code" {
   run_as_written()
-  expect after_pieces([each("x", "\x1b", "\x1b[", "\x1bO"), "D"], 1s).crossing.walker.pole.aim == 1
+  expect aim_after_pieces([each("x", "\x1b", "\x1b[", "\x1bO"), "D"], 1s) == 1
 }
 
 test "an arrow in three pieces counts once, even if the terminal freezes among them" (
@@ -162,9 +168,11 @@ test "an arrow in three pieces counts once, even if the terminal freezes among t
   run_as_written()
   from = Clock.monotonic() + 5ms * Int(frozen_from)
   with Stdout = FreezingTerminal { from, until: from + 8ms * Int(frozen_for) } {
-    game =
-      after_pieces(["s", "\x1b", "[", if is_left { "D" } else { "C" }], 2ms * min(Int(gap), 250))
-    expect game.crossing.walker.pole.aim == if is_left { -1 } else { 1 }
+    aim = aim_after_pieces(
+      ["s", "\x1b", "[", if is_left { "D" } else { "C" }],
+      2ms * min(Int(gap), 250),
+    )
+    expect aim == if is_left { -1 } else { 1 }
   }
 }
 
@@ -174,6 +182,6 @@ test "an arrow counts even if its last piece waits over half a second for a froz
   run_as_written()
   from = Clock.monotonic() + 525ms
   with Stdout = FreezingTerminal { from, until: from + 728ms } {
-    expect after_pieces(["s", "\x1b", "[", "C"], 370ms).crossing.walker.pole.aim == 1
+    expect aim_after_pieces(["s", "\x1b", "[", "C"], 370ms) == 1
   }
 }

@@ -3,7 +3,7 @@ import server/scenarios { HostProcess, start_command, wait }
 import ./crossing { Move }
 import ./expert { script_for }
 import ./main as program
-import ./players { waiting_on_rope }
+import ./players { crossing_of, waiting_on_rope }
 import ./replay { last_frame }
 import ./rope { Rope }
 
@@ -43,7 +43,7 @@ table key_for(move: Move) -> Str {
 pub fn Running.cross(self, rope: Rope, points: Int, start: Str = " ", beat: Duration = 40ms) {
   wait(Duration.from_ms(60 - (Clock.monotonic() - @started).ms() % 40))
   @process.type_text("{start}s")
-  for moves in script_for(points, waiting_on_rope(rope, seed: 7).crossing) {
+  for moves in script_for(points, crossing_of(waiting_on_rope(rope, seed: 7))) {
     @process.type_text(moves.map(move => key_for(move)).join(""))
     wait(beat)
   }

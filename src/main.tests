@@ -1,5 +1,5 @@
 // Starting the game: its options, and what it needs.
-import ./players { waiting_on_rope }
+import ./players { crossing_of, waiting_on_rope }
 import ./replay { rows_shown }
 
 with main
@@ -23,7 +23,7 @@ test "--seed chooses the wind that's played" {
   Stdin.after(4s, "q")
   expect main() == 0
 
-  var wind = waiting_on_rope(1, seed: u64(seed)).crossing.wind
+  var wind = copy crossing_of(waiting_on_rope(1, seed: u64(seed))).wind
   while wind.gust is none { wind.tick() }
   expect rows_shown(Stdout.out, 1).last() is some(row)
     and row.contains(if wind.gust?.side == :left { "< GUST" } else { "> GUST" })

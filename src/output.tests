@@ -1,5 +1,5 @@
 import ./main as program { FreezingTerminal }
-import ./players { waiting_on_rope }
+import ./players { crossing_of, is_on_rope, waiting_on_rope }
 import ./replay { rows_shown }
 import ./walker { degree }
 
@@ -23,9 +23,9 @@ test "the walker doesn't fall while the terminal is frozen" {
 fn true_readings(seed: u64) -> List<Text> {
   var game = waiting_on_rope(1, seed: seed), readings: List<Text> = ["0.0°"]
   game.press(:move(:walk))
-  while game.is_on_rope() {
+  while is_on_rope(game) {
     game.tick()
-    tenths = game.crossing.walker.lean.abs() * 10 / degree
+    tenths = crossing_of(game).walker.lean.abs() * 10 / degree
     readings.push("{tenths / 10}.{tenths % 10}°")
   }
 

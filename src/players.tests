@@ -1,9 +1,20 @@
 // Players that the tests of several modules use.
+import ./attempt { Attempt }
 import ./crossing { Crossing, Move }
 import ./game { Game }
 import ./logbook { Logbook }
 import ./rope { Rope }
 import ./steady { Sight, SteadyPlayer }
+
+// These three are for a game that has left the board.
+pub fn attempt_of(game: Game) -> read Attempt {
+  :rope(attempt) = game.stage else panic("the game is on the board")
+  attempt
+}
+
+pub fn crossing_of(game: Game) -> read Crossing { attempt_of(game).crossing }
+
+pub fn is_on_rope(game: Game) -> Bool { attempt_of(game).is_on_rope() }
 
 // A logbook in which the first ropes have these bests.
 pub fn logbook_with(bests: [u16]) -> Logbook {
@@ -46,7 +57,7 @@ pub Crossing is Playable {
 }
 
 pub Game is Playable {
-  fn crossing_now(self) -> read Crossing { @crossing }
+  fn crossing_now(self) -> read Crossing { crossing_of(self) }
 
   fn play_tick(edit self, moves: [Move]) {
     for move in moves { @press(:move(move)) }
@@ -69,7 +80,7 @@ pub fn play_steadily<T: Playable>(edit played: T, gait_at: fn(T) -> Move?) {
 // Walks without a stop until the crossing ends, and moves the pole only if `is_steady`.
 pub fn walk_to_the_end(edit game: Game, is_steady: Bool) {
   if is_steady { return play_steadily(edit game, _ => :walk) }
-  while game.is_on_rope() { game.play_tick([:walk]) }
+  while is_on_rope(game) { game.play_tick([:walk]) }
 }
 
 // The game at every 23rd tick of a steady walk over the first five ropes.
@@ -78,7 +89,7 @@ pub fn moments_of_play() -> List<Game> {
   for _ in 0..5 {
     game.press(:move(:walk))
     play_steadily(edit game, now => {
-      if now.is_on_rope() and now.crossing.ticks % 23 == 0 { moments.push(now) }
+      if is_on_rope(now) and crossing_of(now).ticks % 23 == 0 { moments.push(now) }
       :walk
     })
 

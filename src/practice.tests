@@ -1,7 +1,7 @@
 // Practice, as the player meets it.
 import ./crossing { Move }
 import ./game { Game }
-import ./players { logbook_with, practicing, waiting_on_rope, walk_to_the_end }
+import ./players { crossing_of, logbook_with, practicing, waiting_on_rope, walk_to_the_end }
 import ./rope { Rope }
 import ./sitting { Sitting, down, heading_of, ropes_on, up }
 
@@ -9,7 +9,7 @@ test "T practices a locked rope, and the walker waits to step out" {
   var sitting = Sitting.new(Game.new(1), (60, 18))
   screen = sitting.play("{down}\r{each("t", "T")}", 5s).text()
   expect screen.lines()[0].trim() == "CROSSING 2  0/25 m       PRACTICE         FALLS 0  SCORE 0"
-  expect screen.contains("Press ↑ to step out") and sitting.game.crossing.ticks == 0
+  expect screen.contains("Press ↑ to step out") and crossing_of(sitting.game).ticks == 0
 }
 
 test "two meters take 4.8 s in practice and 2.4 s otherwise, with or without a key held" {
@@ -31,7 +31,8 @@ test "practice is marked throughout, stays on for a retry, and records nothing" 
 
   walk_to_the_end(edit sitting.game, is_steady: true)
   platform = sitting.play("")
-  expect heading_of(platform) == "ACROSS! {sitting.game.crossing.points().total()} points PRACTICE"
+  expect heading_of(platform)
+    == "ACROSS! {crossing_of(sitting.game).points().total()} points PRACTICE"
   expect not platform.text().contains("BRAVO") and not platform.text().contains("longer")
   expect sitting.play(" ").text() == untouched
 }
@@ -61,7 +62,7 @@ test "the same taps give the same lean in practice, on a first try and on retrie
 
     for _ in 0..ticks % 30 {
       for edit game in games { game.tick() }
-      expect games[0].crossing.walker == games[1].crossing.walker
+      expect crossing_of(games[0]).walker == crossing_of(games[1]).walker
     }
   }
 }

@@ -4,7 +4,7 @@ import extra/tui { Frame }
 import ./game { Game }
 import ./keyboard { KeyQueue }
 import ./picture { Look }
-import ./players { waiting_on_rope }
+import ./players { crossing_of, is_on_rope, waiting_on_rope }
 import ./view
 import ./walker { tick_time }
 
@@ -41,13 +41,13 @@ pub fn Sitting.play(edit self, keys: Str, time: Duration = tick_time) -> Frame {
 
 // Steps out, and returns how long the next two meters take, with these keys typed every 20 ms.
 pub fn Sitting.time_two_meters(edit self, held: Str = "") -> Duration {
-  end = @game.crossing.walker.walked + 60
+  end = crossing_of(@game).walker.walked + 60
   var took = 0ms
   _ = @play(up, 0ms)
-  while @game.crossing.walker.walked < end {
+  while crossing_of(@game).walker.walked < end {
     _ = @play(held, 20ms)
     took += 20ms
-    expect @game.is_on_rope()
+    expect is_on_rope(@game)
   }
 
   took

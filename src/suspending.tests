@@ -1,7 +1,7 @@
 // Ctrl-Z, and coming back from it.
 import ./game { Game }
 import ./main as program
-import ./players { waiting_on_rope, walk_to_the_end }
+import ./players { attempt_of, crossing_of, waiting_on_rope, walk_to_the_end }
 import ./replay { frames_of_rope }
 
 with program
@@ -65,7 +65,13 @@ test "whatever the game is doing at Ctrl-Z, it stays just there, whatever was ty
     Stdin.after(time + 1s, "q")
   })
 
-  expect back.crossing.walker == left.crossing.walker and back.crossing.ticks == left.crossing.ticks
-  expect back.mode == left.mode and back.rope() == left.rope() and back.falls == left.falls
-  expect back.is_paused == back.is_on_rope()
+  expect back.falls == left.falls
+  match left.stage {
+    :board(selected) => expect back.stage is :board(still) and still == selected
+    :rope(attempt) => {
+      (was, now) = (attempt.crossing, crossing_of(back))
+      expect now.walker == was.walker and now.ticks == was.ticks and now.rope == was.rope
+      expect attempt_of(back).speed == attempt.speed and not attempt_of(back).is_running()
+    }
+  }
 }

@@ -1,6 +1,7 @@
 // What the screen shows, and what each key does.
 import extra/term_ui as ui
 import extra/tui { Frame, Key }
+import ./attempt { Attempt }
 import ./banner
 import ./board
 import ./camera { Camera }
@@ -71,14 +72,17 @@ fn play(
 ) {
   // **Only the timer moves time.** Each of its beats is worth one tick at most.
   claim before Game.tick(ticked) {
-    last ui.every("tick", if ticked.mode is :practice { 80ms } else { 40ms }) returned true
+    last ui.every(
+      "tick",
+      if ticked.stage is :rope(now) and now.speed is :practice { 80ms } else { 40ms },
+    ) returned true
   }
 
   claim Game.tick.calls.size <= 1
   claim if not has_room or is_backed_up { Game.tick never called }
 
   // **Nothing happens out of sight.** While the screen is too small, the crossing stays as it was.
-  claim if not has_room { identical(game.crossing, old game.crossing) }
+  claim if not has_room { game.is_unmoved_from(old game) }
 
   for key in keys.map(key => without_case(key)) {
     if key is :char('q') { return ui.quit() }
@@ -92,7 +96,7 @@ fn play(
   })
 
   // Beats that were missed aren't made up, since the player couldn't have seen those ticks.
-  if ui.every("tick", game.mode.tick_time) {
+  if ui.every("tick", game.tick_time()) {
     if not has_room {
       game.pause()
     } else if not is_backed_up {
@@ -106,9 +110,7 @@ fn play(
     return
   }
 
-  if has_room and game.mode is :board {
-    ui.canvas((edit frame) => board.draw(edit frame, game))
-  } else if has_room {
+  if has_room {
     ui.canvas((edit frame) => draw(edit frame, game, look))
   } else {
     ui.text("Paused. Make the terminal at least {min_columns} by {min_rows}, or press Q to quit.")
@@ -116,7 +118,7 @@ fn play(
 }
 
 fn press(edit game: Game, key: Key) {
-  if game.mode is :board {
+  if game.stage is :board(_) {
     for (bound, choice) in board_bindings {
       if key == bound { game.choose(choice) }
     }
@@ -128,21 +130,37 @@ fn press(edit game: Game, key: Key) {
 }
 
 fn draw(edit frame: Frame, game: Game, look: Look) {
-  // No frame leaves out the flags, the walker or the gauges, or draws them from another game.
-  claim flags.draw called and figure.draw called and gauges.draw called
-  claim before flags.draw(crossing: shown) { identical(shown, game.crossing) }
-  claim before figure.draw(game: shown) { identical(shown, game) }
-  claim before gauges.draw(game: shown) { identical(shown, game) }
+  // No frame of the rope leaves out the flags, the walker or the gauges, or draws them from another
+  // attempt.
+  claim if game.stage is :rope(_) {
+    flags.draw called and figure.draw called and gauges.draw called
+  }
 
+  claim before flags.draw(crossing: shown) {
+    game.stage is :rope(now) and identical(shown, now.crossing)
+  }
+
+  claim before figure.draw(attempt: shown) { game.stage is :rope(now) and identical(shown, now) }
+  claim before gauges.draw(game: totals, attempt: shown) {
+    identical(totals, game) and game.stage is :rope(now) and identical(shown, now)
+  }
+
+  match game.stage {
+    :board(selected) => board.draw(edit frame, game, selected)
+    :rope(attempt) => draw_rope(edit frame, game, attempt, look)
+  }
+}
+
+fn draw_rope(edit frame: Frame, game: Game, attempt: Attempt, look: Look) {
   var scene = Picture.new(frame.columns, frame.rows - gauges.rows_above - gauges.rows_below, look)
   camera = Camera.new(scene)
-  gorge.draw(edit scene, camera, game.crossing)
-  seconds = F64(game.crossing.ticks + game.ticks_since_end) / F64(ticks_per_second)
-  flags.draw(edit scene, camera, game.crossing, seconds)
-  figure.draw(edit scene, camera, game)
+  gorge.draw(edit scene, camera, attempt.crossing)
+  seconds = F64(attempt.crossing.ticks + attempt.ticks_since_end()) / F64(ticks_per_second)
+  flags.draw(edit scene, camera, attempt.crossing, seconds)
+  figure.draw(edit scene, camera, attempt)
   scene.show(edit frame, gauges.rows_above)
-  gauges.draw(edit frame, game)
-  banner.draw(edit frame, gauges.rows_above, game)
+  gauges.draw(edit frame, game, attempt)
+  banner.draw(edit frame, gauges.rows_above, game, attempt)
 }
 
 // Caps Lock shouldn't cost anyone a fall.

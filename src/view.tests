@@ -1,6 +1,8 @@
 // What a whole frame tells the player of the lean and the wind.
 import ./gust { Phase, Signal, Strength }
-import ./players { moments_of_play, practicing, waiting_on_rope, walk_to_the_end }
+import ./players {
+  crossing_of, is_on_rope, moments_of_play, practicing, waiting_on_rope, walk_to_the_end,
+}
 import ./sitting { Sitting, down, left, right, up }
 import ./steady { Sight, SteadyPlayer }
 import ./walker { Side, degree }
@@ -31,7 +33,7 @@ test "in a whole frame, the wind row has the gust's direction and strength" {
   for moment in moments_of_play() {
     sitting.game = moment
     screen = sitting.render().text()
-    (shown, truth) = (read_flags(screen.lines()[1]), moment.crossing.wind.flags())
+    (shown, truth) = (read_flags(screen.lines()[1]), crossing_of(moment).wind.flags())
     expect shown?.side == truth?.side and shown?.strength == truth?.strength
   }
 }
@@ -45,11 +47,11 @@ test "a steady player gets across on what the screen shows, and every frame has 
   }
 
   var keys = "{up}", leans: List<Int> = [0, 0, 0, 0, 0]
-  while sitting.game.is_on_rope() {
+  while is_on_rope(sitting.game) {
     screen = sitting.play(keys).text()
     rows = screen.lines()
     lean = read_lean(rows[15])
-    expect (lean - sitting.game.crossing.walker.lean).abs() <= degree / 2
+    expect (lean - crossing_of(sitting.game).walker.lean).abs() <= degree / 2
 
     drift = (lean - leans[leans.size - 5]) * ticks_per_second / 5
     leans.push(lean)
@@ -60,14 +62,14 @@ test "a steady player gets across on what the screen shows, and every frame has 
     }
   }
 
-  expect sitting.game.crossing.rope == 4 and sitting.game.crossing.outcome() == :across
+  expect crossing_of(sitting.game).rope == 4 and crossing_of(sitting.game).outcome() == :across
 }
 
 test "with seed 7, the third rope's first gust says BRACE at 0.8 s and not at 0.9 s" {
   game = each(waiting_on_rope(3, seed: 7), practicing(3, seed: 7))
   var sitting = Sitting.new(game, (60, 18), :silhouettes), rows = List<Text>()
   for _ in 0..110 {
-    rows.push(sitting.play(down, sitting.game.mode.tick_time).text().lines()[1].trim())
+    rows.push(sitting.play(down, sitting.game.tick_time()).text().lines()[1].trim())
   }
 
   rows.dedup()
