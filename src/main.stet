@@ -14,6 +14,7 @@ import ./keyboard { KeyQueue, Keyboard, QueuedInput }
 import ./logbook_file
 import ./output { Backlog, Output, WatchedScreen }
 import ./picture { Look }
+import ./saving
 import ./view
 
 // Time has one way in, which is the timer in `view.play`.
@@ -22,7 +23,7 @@ claim never uses crossing.Crossing.tick except [Game.tick]
 
 // The logbook has one way out, and other games' bests have one way in.
 claim never uses files except [files.read, logbook_file.save]
-claim never uses Game.note_save except [view.play, save_before_leaving]
+claim never uses Game.note_save except [saving.save_new_bests]
 
 // Cross a gusty gorge on a tightrope.
 data Options {
@@ -36,16 +37,6 @@ Options is cli.Cli
 // signal, and there has to be time left to say so.
 const time_to_stop = 6s
 
-fn save_before_leaving(edit game: Game, file: Path) {
-  claim logbook_file.save.calls.size == if old game.is_unsaved { 1 } else { 0 }
-  claim before logbook_file.save(_, saved) { saved == old game.logbook }
-  claim game.is_unsaved == (logbook_file.save returned none)
-
-  if game.is_unsaved and logbook_file.save(file, game.logbook) is some(found) {
-    game.note_save(found)
-  }
-}
-
 fn run_view(edit game: Game, look: Look, file: Path) -> ui.Ending {
   options = ui.Options { uses_mouse: false }
   with Output = Backlog.new(), ScreenIo = WatchedScreen {} {
@@ -56,7 +47,7 @@ fn run_view(edit game: Game, look: Look, file: Path) -> ui.Ending {
           Keyboard.take_keys(),
           look,
           is_backed_up: Output.is_backed_up(),
-          save: logbook => logbook_file.save(file, logbook),
+          file: file,
         )
       })
     }
@@ -75,7 +66,7 @@ fn run_on_screen(edit game: Game, file: Path) -> ui.Ending {
     ending = run_view(edit game, look, file)
 
     // Once the terminal is put back, Ctrl-C or a signal would cut this short without a word.
-    save_before_leaving(edit game, file)
+    saving.save_new_bests(edit game, file)
     ending
   })
 

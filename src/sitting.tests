@@ -1,4 +1,5 @@
 // Plays the game by its keys and reads its screens, with no terminal.
+import system { FakeDisk }
 import extra/term_ui as ui
 import extra/tui { Frame }
 import ./game { Game }
@@ -25,10 +26,13 @@ pub fn Sitting.new(
   sitting
 }
 
+// The logbook's folder is missing, so every save fails.
 pub fn Sitting.render(edit self) -> Frame {
-  @session.render((edit provider) => with ui.View = edit provider {
-    view.show(edit @game, @queue.take_keys(), @look, is_backed_up: false, save: _ => none)
-  })
+  with Fs, Disk, FileInfo, FileControl = FakeDisk.new() {
+    @session.render((edit provider) => with ui.View = edit provider {
+      view.show(edit @game, @queue.take_keys(), @look, is_backed_up: false, file: "missing/book")
+    })
+  }
 }
 
 // Types the keys, lets that much time go by, and returns the screen.

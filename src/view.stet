@@ -10,8 +10,8 @@ import ./flags
 import ./game { Choice, Command, Game }
 import ./gauges
 import ./gorge
-import ./logbook { Logbook }
 import ./picture { Look, Picture }
+import ./saving
 import ./walker { ticks_per_second }
 
 // On a smaller screen the gauges and the flags can't be read.
@@ -47,29 +47,15 @@ const board_bindings: List<(Key, Choice)> = [
 
 // This runs again after any input or timer, so it changes the game only inside a handler or for
 // `keys`, which are those typed since it last ran. `is_backed_up` says that the terminal has yet to
-// take the last frame. `save` adds bests to the logbook's file, and returns what that held, or none
-// if it failed.
-pub fn show(
-  edit game: Game,
-  keys: [Key],
-  look: Look,
-  is_backed_up: Bool,
-  save: fn(Logbook) -> Logbook?,
-) {
+// take the last frame.
+pub fn show(edit game: Game, keys: [Key], look: Look, is_backed_up: Bool, file: Path) {
   ui.with_size((columns, rows) => {
     has_room = columns >= min_columns and rows >= min_rows
-    play(edit game, keys, look, has_room, is_backed_up, save)
+    play(edit game, keys, look, has_room, is_backed_up, file)
   })
 }
 
-fn play(
-  edit game: Game,
-  keys: [Key],
-  look: Look,
-  has_room: Bool,
-  is_backed_up: Bool,
-  save: fn(Logbook) -> Logbook?,
-) {
+fn play(edit game: Game, keys: [Key], look: Look, has_room: Bool, is_backed_up: Bool, file: Path) {
   // **Only the timer moves time.** Each of its beats is worth one tick at most.
   claim before Game.tick(ticked) {
     last ui.every(
@@ -103,7 +89,7 @@ fn play(
       game.tick()
 
       // The next frame waits for this, so a best that the banner shows is already safe.
-      if game.is_save_due() and save(game.logbook) is some(found) { game.note_save(found) }
+      if game.is_save_due() { saving.save_new_bests(edit game, file) }
     }
 
     // The view runs again after a handler, and only that run is shown.
