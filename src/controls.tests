@@ -1,5 +1,3 @@
-// What each key does on the rope.
-import ./game { Game }
 import ./picture { Look }
 import ./players { crossing_of, waiting_on_rope, walk_to_the_end }
 import ./sitting { Sitting, down, left, right, up }

@@ -117,7 +117,7 @@ test "keys that arrive together cost no more painting than one does, and each of
   }
 
   Stdin.after(130ms, "q")
-  expect program.play(edit game, "book") == 0
+  expect program.play_and_report(edit game, "book") == 0
   expect crossing_of(game).walker.pole.aim == aim and crossing_of(game).ticks == 3
 
   // The first frame and the three ticks take two runs each, and each of the six reads up to three.
@@ -130,7 +130,7 @@ fn after_pieces(pieces: [Str], gap: Duration) -> Game {
   var game = waiting_on_rope(1)
   for index, piece in pieces { Stdin.after(10ms + gap * index, piece) }
   Stdin.after(11ms + gap * (pieces.size - 1), "q")
-  expect program.play(edit game, "book") == 0
+  expect program.play_and_report(edit game, "book") == 0
   game
 }
 

@@ -9,16 +9,14 @@ import settings
 import terminal
 import extra/term_ui as ui
 import ./crossing
+import ./event_loop
 import ./game { Game }
-import ./keyboard { KeyQueue, Keyboard, QueuedInput }
 import ./logbook_file
-import ./output { Backlog, Output, WatchedScreen }
 import ./picture { Look }
 import ./saving
-import ./view
 
-// Time has one way in, which is the timer in `view.play`.
-claim never uses Game.tick except [view.play]
+// Time has one way in, which is the timer in `event_loop.run_pass`.
+claim never uses Game.tick except [event_loop.run_pass]
 claim never uses crossing.Crossing.tick except [Game.tick]
 
 // The logbook has one way out, and other games' bests have one way in.
@@ -37,33 +35,19 @@ Options is cli.Cli
 // signal, and there has to be time left to say so.
 const time_to_stop = 6s
 
-fn run_view(edit game: Game, look: Look, file: Path) -> ui.Ending {
-  options = ui.Options { uses_mouse: false }
-  with Output = Backlog.new(), ScreenIo = WatchedScreen {} {
-    with Keyboard = KeyQueue.new(), ScreenIo = QueuedInput {} {
-      ui.run(edit game, options, (edit draft, edit provider) => with ui.View = edit provider {
-        view.show(
-          edit draft,
-          Keyboard.take_keys(),
-          look,
-          is_backed_up: Output.is_backed_up(),
-          file: file,
-        )
-      })
-    }
-  }
-}
-
-// Takes over the terminal, runs the view until it ends, and then puts the terminal back.
-fn run_on_screen(edit game: Game, file: Path) -> ui.Ending {
-  look: Look = match terminal.palette(:output) {
+fn look_for_terminal() -> Look {
+  match terminal.palette(:output) {
     :true_color => :painted
     :ansi256 => :poster
     :ansi16 | :no_color | :plain => :silhouettes
   }
+}
 
+// Takes over the terminal for as long as the game runs, and then puts it back.
+fn play_full_screen(edit game: Game, file: Path) -> ui.Ending {
+  look = look_for_terminal()
   (ended_by, received) = terminal.full_screen(time_to_stop, screen => with ScreenIo = screen.io() {
-    ending = run_view(edit game, look, file)
+    ending = event_loop.run(edit game, look, file)
 
     // Once the terminal is put back, Ctrl-C or a signal would cut this short without a word.
     saving.save_new_bests(edit game, file)
@@ -75,14 +59,15 @@ fn run_on_screen(edit game: Game, file: Path) -> ui.Ending {
   ended_by
 }
 
-// Plays until the player quits or a signal arrives, and returns the exit code.
-pub fn play(edit game: Game, file: Path) -> u8 {
+// Plays until the player quits or a signal arrives, says what went wrong, and returns the exit
+// code.
+pub fn play_and_report(edit game: Game, file: Path) -> u8 {
   // **Quitting never drops a best without a word.**
   claim (report_unsaved called) == game.is_unsaved
   claim if game.is_unsaved { result != 0 }
 
   code: u8 = {
-    match run_on_screen(edit game, file) {
+    match play_full_screen(edit game, file) {
       :quit => if game.is_unsaved { 1 } else { 0 }
       :interrupted => 130  // as a shell reports Ctrl-C
     }
@@ -111,5 +96,5 @@ pub fn main() -> u8 {
   }
 
   var game = Game.new(options.seed else Random.bytes(8).load_le64(0), logbook)
-  play(edit game, file)
+  play_and_report(edit game, file)
 }

@@ -53,7 +53,7 @@ fn play_and_leave(take game: Game, keys: Str, way: WayOut) -> u8 {
     :end_of_input => Stdin.stays_open = false
   }
 
-  code = program.play(edit game, "d/l.json")
+  code = program.play_and_report(edit game, "d/l.json")
   expect Terminal.mode is :normal
   expect Signals.exit_signal == if way is :signal(signal) { some(signal) } else { none }
   code

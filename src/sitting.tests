@@ -2,6 +2,7 @@
 import system { FakeDisk }
 import extra/term_ui as ui
 import extra/tui { Frame }
+import ./event_loop { run_pass }
 import ./game { Game }
 import ./keyboard { KeyQueue }
 import ./picture { Look }
@@ -30,7 +31,11 @@ pub fn Sitting.new(
 pub fn Sitting.render(edit self) -> Frame {
   with Fs, Disk, FileInfo, FileControl = FakeDisk.new() {
     @session.render((edit provider) => with ui.View = edit provider {
-      view.show(edit @game, @queue.take_keys(), @look, is_backed_up: false, file: "missing/book")
+      keys = @queue.take_keys()
+      ui.with_size((columns, rows) => {
+        has_room = view.fits(columns, rows)
+        run_pass(edit @game, keys, has_room, is_backed_up: false, look: @look, file: "missing/book")
+      })
     })
   }
 }

@@ -46,7 +46,7 @@ fn after_taps(scene: Scene, taps: [Tap], end: fn(Duration)) -> Game {
   if scene is :fall | :platform { walk_to_the_end(edit game, is_steady: scene is :platform) }
   for index, tap in taps { Stdin.after(90ms * index + 5ms, tap_keys[tap..tap + 1]) }
   end(90ms * taps.size + 5ms)
-  expect program.play(edit game, "book") == 0
+  expect program.play_and_report(edit game, "book") == 0
   game
 }
 
