@@ -26,9 +26,9 @@ fn Line.new(beat: Int = 40) -> Line { Line { queue: KeyQueue.new(), now: Clock.m
 
 // Returns the keys that count as these bytes arrive, apart from Esc, which does nothing.
 fn Line.send(edit self, after_ms: Int, bytes: Str) -> List<Key> {
-  for ms in @beat..=after_ms by @beat { _ = @queue.receive([], @now + Duration.from_ms(ms)) }
+  for ms in @beat..=after_ms by @beat { @queue.receive([], @now + Duration.from_ms(ms)) }
   @now += Duration.from_ms(after_ms)
-  _ = @queue.receive(bytes, @now)
+  @queue.receive(bytes, @now)
   @queue.take_keys().filter(key => key is not :escape)
 }
 
@@ -84,8 +84,8 @@ test "a held arrow counts each time, even if every read ends partway through a c
 test "Ctrl-C and Ctrl-Z go to term_ui, and the keys behind them go nowhere" {
   control = each("\x03", "\x1a")
   var queue = KeyQueue.new()
-  expect queue.receive("a\x0c{control}q\x0c", Clock.monotonic()) == control.bytes
-  expect queue.take_keys() == [:char('a')]
+  queue.receive("a\x0c{control}q\x0c", Clock.monotonic())
+  expect queue.take_code_for_term_ui() == control.bytes and queue.take_keys() == [:char('a')]
 }
 
 // Keys that leave a standing walker standing, each with the way that it slides the pole.
@@ -100,7 +100,7 @@ const harmless_keys: List<(Text, Int)> = [
   ("\x0c", 0),
 ]
 
-// Painting takes no simulated time, so this counts the runs of the view, any of which may paint. If
+// Painting takes no simulated time, so this counts the passes, any of which may paint. If
 // keys that piled up during one frame made the next one dearer, a held key could stall the game.
 test "keys that arrive together cost no more painting than one does, and each of them counts" (
   bursts: List<List<u8>>,
@@ -120,7 +120,8 @@ test "keys that arrive together cost no more painting than one does, and each of
   expect program.play_and_report(edit game, "book") == 0
   expect crossing_of(game).walker.pole.aim == aim and crossing_of(game).ticks == 3
 
-  // The first frame and the three ticks take two runs each, and each of the six reads up to three.
+  // The first frame and the three ticks take two passes each, and each of the six reads up to
+  // three.
   expect 8 < Output.is_backed_up.calls.size <= 8 + 6 * 3
 }
 

@@ -42,7 +42,7 @@ pub fn Sitting.render(edit self) -> Frame {
 
 // Types the keys, lets that much time go by, and returns the screen.
 pub fn Sitting.play(edit self, keys: Str, time: Duration = tick_time) -> Frame {
-  _ = @queue.receive(keys, Clock.monotonic())
+  @queue.receive(keys, Clock.monotonic())
   _ = @render()
   @session.advance(time)
   @render()
