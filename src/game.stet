@@ -71,6 +71,7 @@ pub fn Game.pause(edit self) {
 
 pub fn Game.choose(edit self, choice: Choice) {
   claim if old @stage is :rope(_) { identical(self, old self) }
+  claim if choice is :cross | :practice and @stage is :board(_) { @is_unmoved_from(old self) }
 
   // The rope that's taken is the selected one, in the same wind whether it's for practice or not.
   claim if old @stage is :board(selected) and @stage is :rope(taken) {
