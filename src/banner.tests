@@ -81,3 +81,14 @@ test "a pause that comes before the walker's first tick is still the wait to ste
   expect heading_of(sitting.play("p", 80ms)) == ""
   expect heading_of(sitting.play("p")) == "PAUSED"
 }
+
+test "README.md's first crossing ends as it shows" {
+  var sitting = Sitting.new(Game.new(7), (60, 18), :silhouettes)
+  _ = sitting.play("\r{up}")
+  for _ in 0..110 { _ = sitting.play("") }
+  expect sitting.render().text().lines()[2..5].map(row => "{row.trim()}") == [
+    "YOU FELL at 3 of 20 m",
+    "Press G to go back to 0 m and practice",
+    "Press R to try again, or B for the board",
+  ]
+}
